@@ -1,0 +1,55 @@
+// Splits a station file into blocks. Each is a heading at the margin and the lines indented below
+// it.
+import unicode
+
+// Something that's wrong, or looks wrong, on a line of the station file.
+pub data Mistake { line: Int, message: Text }
+
+// A line without its comment. The keyword is its first word, and `rest` has its other words with
+// one space between each two.
+pub data Line { number: Int, keyword: Text, rest: Text }
+
+pub data Block { heading: Line, body: List<Line> = [] }
+
+pub fn Line.mistake(self, message: Str) -> Mistake { Mistake { line: @number, message } }
+
+// After the first word, only a `#` that stands alone starts a comment, so that a part can be called
+// "Screw #10".
+fn words_before_comment(text: Str) -> List<Str> {
+  if unicode.trim(text).starts_with("#") { return [] }
+  var words = unicode.split_where(text, char => char.is_space()).filter(word => not word.is_empty())
+  if words.find("#") is some(comment) { words.truncate(comment) }
+  words
+}
+
+pub fn parse(text: Str) -> List<Block> {
+  var blocks = List<Block>(), body_indent = ""
+  for index, source in text.lines() {
+    words = words_before_comment(source)
+    [keyword, ..] = words else continue
+    line = Line { number: index + 1, keyword, rest: words[1..].join(" ") }
+    if words.any(word => word.char_list().any(char => char.is_unsafe_to_print())) {
+      fail line.mistake("this line has a character that can't be printed")
+    }
+
+    (indent, _) = unicode.split_prefix_where(source, char => char.is_space())
+    if indent.is_empty() {
+      blocks.push(Block { heading: line })
+      continue
+    }
+
+    edit block = blocks.last() else fail line.mistake("this indented line has no heading above it")
+    if block.body.is_empty() { body_indent = indent }
+
+    // A deeper line looks nested, but wouldn't be multiplied by the count of the line above it.
+    if indent != body_indent {
+      fail line.mistake(
+        "indent this line like the one above (to nest parts, give them an assembly of their own)"
+      )
+    }
+
+    block.body.push(line)
+  }
+
+  blocks
+}

@@ -1,0 +1,22 @@
+test "indented lines belong to the heading above them" {
+  expect parse("machine  Melt\u{a0}pump \r\n\t2 x Seal\r\n\r\nshelf Store") == [
+    Block {
+      heading: Line { number: 1, keyword: "machine", rest: "Melt pump" },
+      body: [Line { number: 2, keyword: "2", rest: "x Seal" }],
+    },
+    Block { heading: Line { number: 4, keyword: "shelf", rest: "Store" } },
+  ]
+}
+
+test "comments are dropped, but a name can hold a #" {
+  [block] = parse("#stock\nshelf Store # by the door\n    # counted in May\n  9 x Screw #10")
+    else panic("expected one block")
+  expect block.heading.rest == "Store"
+  expect block.body.map(line => line.rest) == ["x Screw #10"]
+}
+
+test "a line that's out of place or can't be printed is refused" {
+  expect parse("\n  2 x Seal") fails Mistake { line: 2, .. }
+  expect parse("machine Pump\n  2 x Motor\n    2 x Bearing") fails Mistake { line: 3, .. }
+  expect parse("machine Pump\u{1b}[2J") fails Mistake { line: 1, .. }
+}
