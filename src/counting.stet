@@ -40,6 +40,8 @@ pub fn Assemblies.new(definitions: Map<Text, Contents>) -> Assemblies {
   }
 }
 
+pub fn Assemblies.has(self, name: Str) -> Bool { @outermost_first.has(name) }
+
 fn Holding.add(edit self, name: Str, spot: Spot) {
   @count = @count.checked_add(spot.count) else fail TooMany { name }
   @spots.push(spot)

@@ -2,14 +2,9 @@
 import unicode
 import ./counting { Assemblies, Contents, Count }
 import ./outline { Block, Line }
-import ./station { Holder, Kind, Station }
+import ./station { Holder, HolderId, Importance, Kind, Service, Station, Substitution, Supply }
 
-table Heading | has_body: Bool {
-  station     | false
-  assembly    | true
-  machine     | true
-  shelf       | true
-}
+type Heading = station | service | machine | assembly | shelf | substitute
 
 type Section { kind: Heading, heading: Line, body: List<Line> }
 
@@ -23,8 +18,8 @@ fn Section.of(block: Block) -> Section {
   }
 
   if heading.rest.is_empty() { fail heading.mistake("this {kind.name} needs a name") }
-  if not kind.has_body and block.body.first() is some(line) {
-    fail line.mistake("nothing can be indented under a {kind.name} line")
+  if kind is :station and block.body.first() is some(line) {
+    fail line.mistake("nothing can be indented under a station line")
   }
 
   Section { kind, heading, body: block.body }
@@ -105,7 +100,8 @@ fn read_assemblies(sections: [Section], edit spellings: Spellings) -> Assemblies
 
 fn read_holder(section: Section, assemblies: Assemblies, edit spellings: Spellings) -> Holder {
   kind: Kind = if section.kind is :shelf { :shelf } else { :machine }
-  contents = read_contents(section, ["location"], edit spellings)
+  keywords: List<Str> = if kind is :shelf { ["location"] } else { ["location", "supplies"] }
+  contents = read_contents(section, keywords, edit spellings)
   parts = assemblies.count_parts(contents) catch counting.TooMany { name } {
     fail section.heading.mistake("there are too many of \"{name}\" to count")
   }
@@ -113,6 +109,86 @@ fn read_holder(section: Section, assemblies: Assemblies, edit spellings: Spellin
   location = only_line(section.body, "location")
   if location is some(line) and line.rest.is_empty() { fail line.mistake("the location is blank") }
   Holder { name: section.name(), kind, location: location?.rest, parts }
+}
+
+// There's no default, so a forgotten `vital` can't make a service's machines free to strip.
+fn read_importance(section: Section) -> Importance {
+  match (only_line(section.body, "vital"), only_line(section.body, "costs")) {
+    (some(vital), none) if vital.rest.is_empty() => :vital
+    (none, some(costs)) => :ordinary(read_number(costs, costs.rest, 0))
+    else => fail section.heading.mistake(
+      "this service needs either the line \"vital\" or a line such as \"costs 5\""
+    )
+  }
+}
+
+fn read_service(section: Section) -> Service {
+  if section.body.first_where(line => line.keyword is not "needs" | "vital" | "costs")
+      is some(line) {
+    fail line.mistake("expected a needs, vital or costs line")
+  }
+
+  needs = only_line(section.body, "needs")
+    else fail section.heading.mistake("this service needs a line such as \"needs 60 kW\"")
+  (amount, unit) = needs.rest.cut(' ')
+  Service {
+    name: section.name(),
+    importance: read_importance(section),
+    needs: read_number(needs, amount, 1),
+    unit,
+  }
+}
+
+// Returns the services by their name keys, with no supplies yet.
+fn read_services(sections: [Section]) -> Map<Text, Service> {
+  refuse_repeated_names(sections)
+  Map.of(sections, section => (unicode.name_key(section.name()), read_service(section)))
+}
+
+// Reads a machine's lines such as `supplies 60 to Heat`.
+fn read_supplies(section: Section, machine: HolderId, edit services: Map<Text, Service>) {
+  for line in section.body {
+    if line.keyword != "supplies" { continue }
+    (amount, some(name)) = line.rest.cut_text(" to ")
+      else fail line.mistake("expected an amount and a service, as in \"supplies 60 to Heat\"")
+    edit service =
+      services.get(unicode.name_key(name)) else fail line.mistake("no service is called \"{name}\"")
+    if service.is_supplied_by(machine) {
+      fail line.mistake("this machine already supplies \"{name}\"")
+    }
+
+    service.supplies.push(Supply { machine, amount: read_number(line, amount, 1) })
+  }
+}
+
+// Reads the lines such as `replaces Bearing` under a substitute.
+fn read_substitutions(
+  section: Section,
+  assemblies: Assemblies,
+  edit spellings: Spellings,
+) -> List<Substitution> {
+  if section.body.is_empty() {
+    fail section.heading.mistake("this substitute replaces nothing")
+  }
+
+  spare = read_part(section.heading, assemblies, edit spellings)
+  section.body.map(line => {
+    if line.keyword != "replaces" or line.rest.is_empty() {
+      fail line.mistake("expected a line such as \"replaces Bearing\"")
+    }
+
+    Substitution { spare, replaces: read_part(line, assemblies, edit spellings) }
+  })
+}
+
+// Cards list parts and not assemblies, so a substitution of an assembly would never be offered.
+fn read_part(line: Line, assemblies: Assemblies, edit spellings: Spellings) -> Text {
+  part = spellings.of(line.rest)
+  if assemblies.has(part) {
+    fail line.mistake("\"{part}\" is an assembly, and only parts can be substituted")
+  }
+
+  part
 }
 
 pub fn parse(text: Str) -> Station {
@@ -126,5 +202,16 @@ pub fn parse(text: Str) -> Station {
   refuse_repeated_names(holder_sections)
   holders = holder_sections.map(section => read_holder(section, assemblies, edit spellings))
 
-  Station { name: title?.rest, holders }
+  substitutions = sections
+    .filter(each => each.kind is :substitute)
+    .flat_map(section => read_substitutions(section, assemblies, edit spellings))
+
+  var station = Station { name: title?.rest, holders, services: [], substitutions }
+  var services = read_services(sections.filter(each => each.kind is :service))
+  for at, section in holder_sections {
+    read_supplies(section, HolderId.at(station.holders, at), edit services)
+  }
+
+  station.services = services.values()
+  station
 }

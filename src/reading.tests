@@ -58,3 +58,65 @@ test "mistakes in assemblies are refused" {
   expect refusal("assembly Box\n  9223372036854775807 x Nut\nshelf Store\n  2 x Box")
     == `3: there are too many of "Nut" to count`
 }
+
+test "a machine is vital if it supplies a vital service" {
+  station = parse("""
+    machine Generator
+      supplies 80 to power
+      supplies 1 to Access to the sauna
+    machine Stove
+      supplies 1 to Access to the sauna
+    service Power
+      vital
+      needs 60 kW
+    service Access to the sauna
+      needs 1
+      costs 2
+    """)
+  (generator, stove) = (HolderId.at(station.holders, 0), HolderId.at(station.holders, 1))
+  expect station.services[0] == Service {
+    name: "Power",
+    importance: :vital,
+    needs: 60,
+    unit: "kW",
+    supplies: [Supply { machine: generator, amount: 80 }],
+  }
+
+  expect station.services[1].importance == :ordinary(2) and station.services[1].supplies.size == 2
+  expect station.is_vital(generator) and not station.is_vital(stove)
+}
+
+test "a service has to say what it needs and how much it matters" {
+  unclear = `1: this service needs either the line "vital" or a line such as "costs 5"`
+  expect refusal("service Heat\n  needs 1" + each("", "\n  vital no", "\n  vital\n  costs 1"))
+    == unclear
+  expect refusal("service Heat\n  vital") == `1: this service needs a line such as "needs 60 kW"`
+  expect refusal("service Heat\n  vital\n  needs 1.5 kW").ends_with(`but found "1.5"`)
+  expect refusal("service Heat\n  vital\n  needs 1\n  needs 2") == "4: there's already a needs line"
+  expect refusal("service Heat\n  2 x Nut") == "2: expected a needs, vital or costs line"
+}
+
+test "mistakes in supplies are refused" {
+  heat = "service Heat\n  vital\n  needs 1\n"
+  expect refusal(heat + "machine Boiler\n  supplies 1 to Haet") == `5: no service is called "Haet"`
+  expect refusal(heat + "machine Boiler\n  supplies Heat").starts_with("5: expected an amount and")
+  expect refusal(heat + "machine Boiler\n  supplies 1 to Heat\n  supplies 2 to heat")
+    == `6: this machine already supplies "heat"`
+  expect refusal(heat + "shelf Store\n  supplies 1 to Heat").starts_with("5: expected a count and")
+}
+
+test "a substitution is read in the direction stated" {
+  station =
+    parse("shelf Store\n  1 x Sealed\nsubstitute SEALED\n  replaces Open\n  replaces Shielded")
+  expect station.substitutions == [
+    Substitution { spare: "Sealed", replaces: "Open" },
+    Substitution { spare: "Sealed", replaces: "Shielded" },
+  ]
+}
+
+test "mistakes in substitutions are refused" {
+  expect refusal("substitute Sealed") == "1: this substitute replaces nothing"
+  expect refusal("substitute Sealed\n  for Open") == `2: expected a line such as "replaces Bearing"`
+  expect refusal("assembly Motor\n  1 x Nut\nsubstitute Crank\n  replaces motor")
+    == `4: "Motor" is an assembly, and only parts can be substituted`
+}

@@ -1,8 +1,13 @@
 // What the technician listed, with every assembly already counted out into its parts.
-import ./counting { Holding }
+import ./counting { Count, Holding }
 
 // Each part has one spelling throughout a station, so its name identifies it.
-pub data Station { name: Text?, holders: List<Holder> }
+pub data Station {
+  name: Text?,
+  holders: List<Holder>,
+  services: List<Service>,
+  substitutions: List<Substitution>,
+}
 
 pub type HolderId = index of Station.holders
 
@@ -10,3 +15,27 @@ pub type HolderId = index of Station.holders
 pub data Holder { name: Text, kind: Kind, location: Text?, parts: Map<Text, Holding> }
 
 pub type Kind = shelf | machine
+
+pub data Service {
+  name: Text,
+  importance: Importance,
+  needs: Count,
+  unit: Text?,
+  supplies: List<Supply> = [],
+}
+
+// An ordinary service may be left short, at this cost to the station.
+pub type Importance = vital | ordinary(cost: Int)
+
+pub data Supply { machine: HolderId, amount: Count }
+
+// `spare` can be fitted in place of `replaces`. That says nothing about the other direction.
+pub data Substitution { spare: Text, replaces: Text }
+
+pub fn Service.is_supplied_by(self, machine: HolderId) -> Bool {
+  @supplies.any(supply => supply.machine == machine)
+}
+
+pub fn Station.is_vital(self, machine: HolderId) -> Bool {
+  @services.any(service => service.importance is :vital and service.is_supplied_by(machine))
+}
