@@ -1,0 +1,71 @@
+// Decides whether a machine may give up a part, and what that would cost the station.
+import ./station { HolderId, Service, Station }
+
+// The cases are in order, from cheapest to dearest.
+pub type Cost =
+  // The part comes off a shelf, and nothing is stopped.
+  | shelf
+  // The donor supplies no vital service. `points` adds up the costs of the services left short.
+  | comfort(points: i128)
+  // The donor backs up vital services, of which the tightest keeps this percentage of its need.
+  | reserve(percent_left: i128, points: i128)
+
+// A lower rank is a lower cost.
+pub fn Cost.rank(self) -> (Int, i128, i128) {
+  match self {
+    :shelf => (0, 0, 0)
+    :comfort(points) => (1, 0, points)
+    :reserve(percent_left, points) => (2, -percent_left, points)
+  }
+}
+
+// Says whether every vital service that the donor supplies gets all that it needs from machines
+// other than the donor and the broken one.
+pub spec fn can_be_spared(station: Station, broken: HolderId, donor: HolderId) -> Bool {
+  every service in station.services {
+    if service.importance is :vital and any supply in service.supplies { supply.machine == donor } {
+      service.needs <= service.supplies.sum(supply => {
+        if supply.machine == donor or supply.machine == broken { 0 } else { supply.amount }
+      })
+    }
+  }
+}
+
+// The broken machine is left out as well as the donor. Both are stopped while the part is moved,
+// and the repair may not work.
+pub fn supply_left(service: Service, broken: HolderId, donor: HolderId) -> i128 {
+  service.supplies.sum(supply => {
+    if supply.machine == broken or supply.machine == donor { i128(0) } else { i128(supply.amount) }
+  })
+}
+
+pub fn is_left_short(service: Service, broken: HolderId, donor: HolderId) -> Bool {
+  service.is_supplied_by(donor) and supply_left(service, broken, donor) < service.needs
+}
+
+// Returns none if the donor mustn't be stopped to repair the broken machine.
+pub fn borrowing_cost(station: Station, broken: HolderId, donor: HolderId) -> Cost? {
+  claim (result is not none) == can_be_spared(station, broken, donor)
+  claim result is not some(:shelf)
+
+  if station.services.any(
+    each => each.importance is :vital and is_left_short(each, broken, donor)
+  ) {
+    return none
+  }
+
+  points = station.services.sum(service => match service.importance {
+    :ordinary(cost) if is_left_short(service, broken, donor) => i128(cost)
+    else => i128(0)
+  })
+
+  percents_left = station.services.filter_map(service => {
+    if service.importance is :vital and service.is_supplied_by(donor) {
+      supply_left(service, broken, donor) * 100 / service.needs
+    } else {
+      none
+    }
+  })
+
+  if percents_left.min() is some(tightest) { :reserve(tightest, points) } else { :comfort(points) }
+}
