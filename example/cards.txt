@@ -1,0 +1,105 @@
+==============================================================================
+REPAIR CARD: Melt pump (Tank room)
+Kestrel Ridge, edition 488883bc
+==============================================================================
+Without this machine, Drinking water has 0 L/day and needs 600.
+Use the first source that still has the part. Borrow from only one machine:
+this card assumes that all the others are running.
+
+Bearing 6204 - fitted: 4 in Shaft
+  1. Shelf: Store A (Corridor) has 1
+     Substitute: Bearing 6204 sealed
+  2. Borrow: Washer (Laundry) has 2 in Shaft
+     Cost: Laundry falls short (3 points)
+  3. Borrow: Snow blower (Garage) has 2
+     Substitute: Bearing 6204 sealed
+     Cost: Snow clearing falls short (8 points)
+  4. Borrow: Generator 1 (Powerhouse) has 2 in Shaft
+     Cost: uses up a vital reserve, after which Power has 80 kW and needs 60
+  5. Borrow: Generator 2 (Powerhouse) has 2 in Shaft
+     Cost: uses up a vital reserve, after which Power has 80 kW and needs 60
+
+Capacitor - fitted: 1 in Motor
+  1. Borrow: Washer (Laundry) has 1 in Motor
+     Cost: Laundry falls short (3 points)
+
+Level switch - fitted: 1
+  NO FALLBACK
+
+Shaft seal - fitted: 1 in Pump head
+  1. Borrow: Washer (Laundry) has 1
+     Cost: Laundry falls short (3 points)
+  2. Borrow: Generator 1 (Powerhouse) has 1 in Pump head
+     Cost: uses up a vital reserve, after which Power has 80 kW and needs 60
+  3. Borrow: Generator 2 (Powerhouse) has 1 in Pump head
+     Cost: uses up a vital reserve, after which Power has 80 kW and needs 60
+
+==============================================================================
+REPAIR CARD: Generator 1 (Powerhouse)
+Kestrel Ridge, edition 488883bc
+==============================================================================
+Without this machine, Power has 80 kW and needs 60.
+Use the first source that still has the part. Borrow from only one machine:
+this card assumes that all the others are running.
+
+Bearing 6204 - fitted: 2 in Shaft
+  1. Shelf: Store A (Corridor) has 1
+     Substitute: Bearing 6204 sealed
+  2. Borrow: Washer (Laundry) has 2 in Shaft
+     Cost: Laundry falls short (3 points)
+  3. Borrow: Snow blower (Garage) has 2
+     Substitute: Bearing 6204 sealed
+     Cost: Snow clearing falls short (8 points)
+  Do not take from: Melt pump (needed for Drinking water), Generator 2 (needed
+  for Power)
+
+Belt A42 - fitted: 2
+  1. Shelf: Store A (Corridor) has 2
+  2. Borrow: Snow blower (Garage) has 1
+     Cost: Snow clearing falls short (8 points)
+  Do not take from: Generator 2 (needed for Power)
+
+Injector - fitted: 4
+  NO FALLBACK
+  Do not take from: Generator 2 (needed for Power)
+
+Shaft seal - fitted: 1 in Pump head
+  1. Borrow: Washer (Laundry) has 1
+     Cost: Laundry falls short (3 points)
+  Do not take from: Melt pump (needed for Drinking water), Generator 2 (needed
+  for Power)
+
+==============================================================================
+REPAIR CARD: Generator 2 (Powerhouse)
+Kestrel Ridge, edition 488883bc
+==============================================================================
+Without this machine, Power has 80 kW and needs 60.
+Use the first source that still has the part. Borrow from only one machine:
+this card assumes that all the others are running.
+
+Bearing 6204 - fitted: 2 in Shaft
+  1. Shelf: Store A (Corridor) has 1
+     Substitute: Bearing 6204 sealed
+  2. Borrow: Washer (Laundry) has 2 in Shaft
+     Cost: Laundry falls short (3 points)
+  3. Borrow: Snow blower (Garage) has 2
+     Substitute: Bearing 6204 sealed
+     Cost: Snow clearing falls short (8 points)
+  Do not take from: Melt pump (needed for Drinking water), Generator 1 (needed
+  for Power)
+
+Belt A42 - fitted: 2
+  1. Shelf: Store A (Corridor) has 2
+  2. Borrow: Snow blower (Garage) has 1
+     Cost: Snow clearing falls short (8 points)
+  Do not take from: Generator 1 (needed for Power)
+
+Injector - fitted: 4
+  NO FALLBACK
+  Do not take from: Generator 1 (needed for Power)
+
+Shaft seal - fitted: 1 in Pump head
+  1. Borrow: Washer (Laundry) has 1
+     Cost: Laundry falls short (3 points)
+  Do not take from: Melt pump (needed for Drinking water), Generator 1 (needed
+  for Power)
