@@ -3,15 +3,15 @@ REPAIR CARD: Melt pump (Tank room)
 Kestrel Ridge, edition 488883bc
 ==============================================================================
 Without this machine, Drinking water has 0 L/day and needs 600.
-Use the first source that still has the part. Borrow from only one machine:
-this card assumes that all the others are running.
+Use the first source that still has the part. Borrow from only one machine.
+This card assumes that all the other machines are running.
 
 Bearing 6204 - fitted: 4 in Shaft
-  1. Shelf: Store A (Corridor) has 1
+  1. Shelf: Store A (Corridor) has 1 [SHARED by 3 cards]
      Substitute: Bearing 6204 sealed
-  2. Borrow: Washer (Laundry) has 2 in Shaft
+  2. Borrow: Washer (Laundry) has 2 in Shaft [SHARED by 3 cards]
      Cost: Laundry falls short (3 points)
-  3. Borrow: Snow blower (Garage) has 2
+  3. Borrow: Snow blower (Garage) has 2 [SHARED by 3 cards]
      Substitute: Bearing 6204 sealed
      Cost: Snow clearing falls short (8 points)
   4. Borrow: Generator 1 (Powerhouse) has 2 in Shaft
@@ -27,7 +27,7 @@ Level switch - fitted: 1
   NO FALLBACK
 
 Shaft seal - fitted: 1 in Pump head
-  1. Borrow: Washer (Laundry) has 1
+  1. Borrow: Washer (Laundry) has 1 [SHARED by 3 cards]
      Cost: Laundry falls short (3 points)
   2. Borrow: Generator 1 (Powerhouse) has 1 in Pump head
      Cost: uses up a vital reserve, after which Power has 80 kW and needs 60
@@ -39,23 +39,23 @@ REPAIR CARD: Generator 1 (Powerhouse)
 Kestrel Ridge, edition 488883bc
 ==============================================================================
 Without this machine, Power has 80 kW and needs 60.
-Use the first source that still has the part. Borrow from only one machine:
-this card assumes that all the others are running.
+Use the first source that still has the part. Borrow from only one machine.
+This card assumes that all the other machines are running.
 
 Bearing 6204 - fitted: 2 in Shaft
-  1. Shelf: Store A (Corridor) has 1
+  1. Shelf: Store A (Corridor) has 1 [SHARED by 3 cards]
      Substitute: Bearing 6204 sealed
-  2. Borrow: Washer (Laundry) has 2 in Shaft
+  2. Borrow: Washer (Laundry) has 2 in Shaft [SHARED by 3 cards]
      Cost: Laundry falls short (3 points)
-  3. Borrow: Snow blower (Garage) has 2
+  3. Borrow: Snow blower (Garage) has 2 [SHARED by 3 cards]
      Substitute: Bearing 6204 sealed
      Cost: Snow clearing falls short (8 points)
   Do not take from: Melt pump (needed for Drinking water), Generator 2 (needed
   for Power)
 
 Belt A42 - fitted: 2
-  1. Shelf: Store A (Corridor) has 2
-  2. Borrow: Snow blower (Garage) has 1
+  1. Shelf: Store A (Corridor) has 2 [SHARED by 2 cards]
+  2. Borrow: Snow blower (Garage) has 1 [SHARED by 2 cards]
      Cost: Snow clearing falls short (8 points)
   Do not take from: Generator 2 (needed for Power)
 
@@ -64,7 +64,7 @@ Injector - fitted: 4
   Do not take from: Generator 2 (needed for Power)
 
 Shaft seal - fitted: 1 in Pump head
-  1. Borrow: Washer (Laundry) has 1
+  1. Borrow: Washer (Laundry) has 1 [SHARED by 3 cards]
      Cost: Laundry falls short (3 points)
   Do not take from: Melt pump (needed for Drinking water), Generator 2 (needed
   for Power)
@@ -74,23 +74,23 @@ REPAIR CARD: Generator 2 (Powerhouse)
 Kestrel Ridge, edition 488883bc
 ==============================================================================
 Without this machine, Power has 80 kW and needs 60.
-Use the first source that still has the part. Borrow from only one machine:
-this card assumes that all the others are running.
+Use the first source that still has the part. Borrow from only one machine.
+This card assumes that all the other machines are running.
 
 Bearing 6204 - fitted: 2 in Shaft
-  1. Shelf: Store A (Corridor) has 1
+  1. Shelf: Store A (Corridor) has 1 [SHARED by 3 cards]
      Substitute: Bearing 6204 sealed
-  2. Borrow: Washer (Laundry) has 2 in Shaft
+  2. Borrow: Washer (Laundry) has 2 in Shaft [SHARED by 3 cards]
      Cost: Laundry falls short (3 points)
-  3. Borrow: Snow blower (Garage) has 2
+  3. Borrow: Snow blower (Garage) has 2 [SHARED by 3 cards]
      Substitute: Bearing 6204 sealed
      Cost: Snow clearing falls short (8 points)
   Do not take from: Melt pump (needed for Drinking water), Generator 1 (needed
   for Power)
 
 Belt A42 - fitted: 2
-  1. Shelf: Store A (Corridor) has 2
-  2. Borrow: Snow blower (Garage) has 1
+  1. Shelf: Store A (Corridor) has 2 [SHARED by 2 cards]
+  2. Borrow: Snow blower (Garage) has 1 [SHARED by 2 cards]
      Cost: Snow clearing falls short (8 points)
   Do not take from: Generator 1 (needed for Power)
 
@@ -99,7 +99,19 @@ Injector - fitted: 4
   Do not take from: Generator 1 (needed for Power)
 
 Shaft seal - fitted: 1 in Pump head
-  1. Borrow: Washer (Laundry) has 1
+  1. Borrow: Washer (Laundry) has 1 [SHARED by 3 cards]
      Cost: Laundry falls short (3 points)
   Do not take from: Melt pump (needed for Drinking water), Generator 1 (needed
   for Power)
+
+==============================================================================
+SHARED SHELF STOCK
+Kestrel Ridge, edition 488883bc
+==============================================================================
+Using one of these for one machine leaves fewer for the others.
+
+Store A (Corridor)
+  Bearing 6204 sealed: 1 [SHARED by 3 cards]
+    For: Melt pump, Generator 1, Generator 2
+  Belt A42: 2 [SHARED by 2 cards]
+    For: Generator 1, Generator 2

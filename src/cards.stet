@@ -1,5 +1,4 @@
 // Works out each vital machine's card: where every part can be found, cheapest first.
-import unicode
 import ./borrowing { Cost }
 import ./station { HolderId, Station }
 
@@ -60,7 +59,7 @@ fn make_card(station: Station, machine: HolderId) -> Card {
     costs.push(cost_of_taking(station, machine, holder))
   }
 
-  parts = station.holders[machine].parts.keys().sorted_by(part => unicode.name_key(part))
+  parts = station.holders[machine].part_names()
   Card { machine, entries: parts.map(part => make_entry(station, machine, costs, part)) }
 }
 

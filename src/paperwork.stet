@@ -3,13 +3,20 @@ import ./borrowing
 import ./cards { Card, Entry, Source }
 import ./counting { Holding }
 import ./page { Page }
+import ./sharing { Reliance }
 import ./station { Holder, HolderId, Service, Station }
 
+const card_instructions = """
+  Use the first source that still has the part. Borrow from only one machine.
+  This card assumes that all the other machines are running.
+  """
+
 // The edition is printed on every page, so that papers from different runs can be told apart.
-pub type Paperwork { station: read Station, edition: Text, cards: List<Card> }
+pub type Paperwork { station: read Station, edition: Text, cards: List<Card>, reliance: Reliance }
 
 pub fn Paperwork.new(station: Station, edition: Str) -> Paperwork {
-  Paperwork { station, edition, cards: cards.make_cards(station) }
+  all_cards = cards.make_cards(station)
+  Paperwork { station, edition, reliance: Reliance(all_cards), cards: all_cards }
 }
 
 fn Paperwork.new_page(self, title: Str) -> Page {
@@ -63,15 +70,18 @@ fn Paperwork.cost_in_words(self, broken: HolderId, donor: HolderId) -> Text {
   if effects.is_empty() { "no service falls short" } else { effects.join("; ") }
 }
 
+fn Paperwork.shared_mark(self, holder: HolderId, spare: Str) -> Text {
+  if @reliance.shared_by(holder, spare) is some(count) { " [SHARED by {count} cards]" } else { "" }
+}
+
 fn Paperwork.add_source(self, edit page: Page, card: Card, part: Str, rank: Int, source: Source) {
   holder = @station.holders[source.holder]
   action = if source.cost is :shelf { "Shelf" } else { "Borrow" }
   marker = "  {rank}. "
   margin = " ".repeat(marker.size)
-  page.item(
-    marker,
-    "{action}: {name_and_location(holder)} has {count_and_spots(holder.parts[source.spare])}",
-  )
+  stock = count_and_spots(holder.parts[source.spare])
+  mark = @shared_mark(source.holder, source.spare)
+  page.item(marker, "{action}: {name_and_location(holder)} has {stock}{mark}")
   if source.spare != part { page.item(margin, "Substitute: {source.spare}") }
   if source.cost is not :shelf {
     page.item(margin, "Cost: {@cost_in_words(card.machine, source.holder)}")
@@ -114,11 +124,38 @@ fn Paperwork.card_page(self, card: Card) -> Page {
     }
   }
 
-  page.paragraph(
-    "Use the first source that still has the part. Borrow from only one machine: this card assumes that all the others are running."
-  )
+  page.paragraph(card_instructions)
   for entry in card.entries { @add_entry(edit page, card, entry) }
   page
 }
 
-pub fn Paperwork.card_pages(self) -> List<Page> { @cards.map(card => @card_page(card)) }
+// Says which cards rely on a spare, and how many of it there are.
+fn Paperwork.add_spare(self, edit page: Page, holder: HolderId, spare: Str) {
+  stock = count_and_spots(@station.holders[holder].parts[spare])
+  machines = @reliance.machines_relying_on(holder, spare).map(id => @station.holders[id].name)
+  page.item("  ", "{spare}: {stock}{@shared_mark(holder, spare)}")
+  page.item("    ", "For: {machines.join(", ")}")
+}
+
+// The marks on the cards only give a count, so this page names the cards.
+fn Paperwork.shared_stock_page(self) -> Page? {
+  var page = @new_page("SHARED SHELF STOCK"), has_any = false
+  page.paragraph("Using one of these for one machine leaves fewer for the others.")
+  for id: HolderId, holder in @station.holders {
+    if holder.kind is not :shelf { continue }
+    spares = holder.part_names().filter(spare => @reliance.shared_by(id, spare) is not none)
+    if spares.is_empty() { continue }
+    has_any = true
+    page.blank_line()
+    page.paragraph(name_and_location(holder))
+    for spare in spares { @add_spare(edit page, id, spare) }
+  }
+
+  if has_any { page } else { none }
+}
+
+pub fn Paperwork.card_pages(self) -> List<Page> {
+  var pages = @cards.map(card => @card_page(card))
+  if @shared_stock_page() is some(last) { pages.push(last) }
+  pages
+}

@@ -1,4 +1,5 @@
 // What the technician listed, with every assembly already counted out into its parts.
+import unicode
 import ./counting { Count, Holding }
 
 // Each part has one spelling throughout a station, so its name identifies it.
@@ -31,6 +32,10 @@ pub data Supply { machine: HolderId, amount: Count }
 
 // `spare` can be fitted in place of `replaces`. That says nothing about the other direction.
 pub data Substitution { spare: Text, replaces: Text }
+
+pub fn Holder.part_names(self) -> List<Text> {
+  @parts.keys().sorted_by(part => unicode.name_key(part))
+}
 
 pub fn Service.is_supplied_by(self, machine: HolderId) -> Bool {
   @supplies.any(supply => supply.machine == machine)
