@@ -1,10 +1,10 @@
 ==============================================================================
 REPAIR CARD: Melt pump (Tank room)
-Kestrel Ridge, edition 488883bc
+Kestrel Ridge, edition 0f12a01c
 ==============================================================================
 Without this machine, Drinking water has 0 L/day and needs 600.
-Use the first source that still has the part. Borrow from only one machine.
-This card assumes that all the other machines are running.
+Use the first source that still has the part. Borrow from only one machine,
+and read its tag first: this card assumes that all the others are running.
 
 Bearing 6204 - fitted: 4 in Shaft
   1. Shelf: Store A (Corridor) has 1 [SHARED by 3 cards]
@@ -36,11 +36,11 @@ Shaft seal - fitted: 1 in Pump head
 
 ==============================================================================
 REPAIR CARD: Generator 1 (Powerhouse)
-Kestrel Ridge, edition 488883bc
+Kestrel Ridge, edition 0f12a01c
 ==============================================================================
 Without this machine, Power has 80 kW and needs 60.
-Use the first source that still has the part. Borrow from only one machine.
-This card assumes that all the other machines are running.
+Use the first source that still has the part. Borrow from only one machine,
+and read its tag first: this card assumes that all the others are running.
 
 Bearing 6204 - fitted: 2 in Shaft
   1. Shelf: Store A (Corridor) has 1 [SHARED by 3 cards]
@@ -71,11 +71,11 @@ Shaft seal - fitted: 1 in Pump head
 
 ==============================================================================
 REPAIR CARD: Generator 2 (Powerhouse)
-Kestrel Ridge, edition 488883bc
+Kestrel Ridge, edition 0f12a01c
 ==============================================================================
 Without this machine, Power has 80 kW and needs 60.
-Use the first source that still has the part. Borrow from only one machine.
-This card assumes that all the other machines are running.
+Use the first source that still has the part. Borrow from only one machine,
+and read its tag first: this card assumes that all the others are running.
 
 Bearing 6204 - fitted: 2 in Shaft
   1. Shelf: Store A (Corridor) has 1 [SHARED by 3 cards]
@@ -106,7 +106,7 @@ Shaft seal - fitted: 1 in Pump head
 
 ==============================================================================
 SHARED SHELF STOCK
-Kestrel Ridge, edition 488883bc
+Kestrel Ridge, edition 0f12a01c
 ==============================================================================
 Using one of these for one machine leaves fewer for the others.
 

@@ -9,11 +9,11 @@ service Power
   needs 60 kW
 
 service Laundry
-  needs 1 washer
+  needs 1
   costs 3
 
 service Snow clearing
-  needs 1 blower
+  needs 1
   costs 8
 
 machine Melt pump

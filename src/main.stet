@@ -7,7 +7,7 @@ import ./page
 import ./paperwork { Paperwork }
 import ./reading
 
-// Writes a repair card for each vital machine of a station.
+// Writes a repair card for each vital machine of a station, and a tag for each donor.
 data Options {
   station: cli.File,  // the station file, which README.md describes
 }
@@ -22,7 +22,7 @@ fn main() -> u8 {
   }
 
   papers = Paperwork(station, crc.crc32(0, text).hex(8))
-  io.write_stdout(page.join(papers.card_pages())) catch e {
+  io.write_stdout(page.join(papers.card_pages() + papers.tag_pages())) catch e {
     return io.report(3, "spares: the output is incomplete: {e}")
   }
 

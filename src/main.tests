@@ -3,6 +3,7 @@ import server/scenarios { CommandResult, run_command }
 
 const example_station: Str = embed "../example/station.txt"
 const example_cards: Str = embed "../example/cards.txt"
+const example_tags: Str = embed "../example/tags.txt"
 
 fn with_tool(scene: fn()) {
   files: [(Str, [u8])] = [
@@ -14,7 +15,8 @@ fn with_tool(scene: fn()) {
 
 test "prints the example's papers" with scenarios {
   with_tool(() => {
-    expect run_command("station.txt") == CommandResult { stdout: example_cards }
+    expect run_command("station.txt")
+      == CommandResult { stdout: [example_cards, example_tags].join("\u{c}\n") }
   })
 }
 

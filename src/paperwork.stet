@@ -1,4 +1,4 @@
-// Puts the cards into words.
+// Puts the cards and the donors' tags into words.
 import ./borrowing
 import ./cards { Card, Entry, Source }
 import ./counting { Holding }
@@ -7,8 +7,8 @@ import ./sharing { Reliance }
 import ./station { Holder, HolderId, Service, Station }
 
 const card_instructions = """
-  Use the first source that still has the part. Borrow from only one machine.
-  This card assumes that all the other machines are running.
+  Use the first source that still has the part. Borrow from only one machine,
+  and read its tag first: this card assumes that all the others are running.
   """
 
 // The edition is printed on every page, so that papers from different runs can be told apart.
@@ -48,10 +48,18 @@ fn count_and_spots(holding: Holding) -> Text {
   "{holding.count} ({spots.join(", ")})"
 }
 
+fn with_unit(service: Service, amount: i128) -> Text {
+  if service.unit is some(unit) { "{amount} {unit}" } else { "{amount}" }
+}
+
 // For example "Power has 80 kW and needs 60".
 fn supply_and_need(service: Service, supply: i128) -> Text {
-  unit = if service.unit is some(name) { " {name}" } else { "" }
-  "{service.name} has {supply}{unit} and needs {service.needs}"
+  "{service.name} has {with_unit(service, supply)} and needs {service.needs}"
+}
+
+fn supply_without(service: Service, machine: HolderId) -> Text {
+  left = borrowing.supply_left(service, machine, machine)
+  "Without this machine, {supply_and_need(service, left)}."
 }
 
 fn Paperwork.cost_in_words(self, broken: HolderId, donor: HolderId) -> Text {
@@ -119,8 +127,7 @@ fn Paperwork.card_page(self, card: Card) -> Page {
   var page = @new_page("REPAIR CARD: {name_and_location(@station.holders[card.machine])}")
   for service in @station.services {
     if service.importance is :vital and service.is_supplied_by(card.machine) {
-      left = borrowing.supply_left(service, card.machine, card.machine)
-      page.paragraph("Without this machine, {supply_and_need(service, left)}.")
+      page.paragraph(supply_without(service, card.machine))
     }
   }
 
@@ -157,5 +164,52 @@ fn Paperwork.shared_stock_page(self) -> Page? {
 pub fn Paperwork.card_pages(self) -> List<Page> {
   var pages = @cards.map(card => @card_page(card))
   if @shared_stock_page() is some(last) { pages.push(last) }
+  pages
+}
+
+// A card is printed before anything breaks, so the tag has the check to make on the day.
+fn Paperwork.add_vital_check(self, edit page: Page, service: Service, donor: HolderId) {
+  need = with_unit(service, service.needs)
+  page.paragraph("{service.name} is VITAL. Stop this machine only if {need} is still coming from:")
+  for supply in service.supplies {
+    if supply.machine != donor {
+      page.item(
+        "  [ ] ",
+        "{@station.holders[supply.machine].name}: {with_unit(service, supply.amount)}",
+      )
+    }
+  }
+}
+
+fn Paperwork.tag_page(self, donor: HolderId, spares: [Text]) -> Page {
+  var page = @new_page("DONOR TAG: {name_and_location(@station.holders[donor])}")
+  for service in @station.services {
+    if not service.is_supplied_by(donor) { continue }
+    if service.importance is :vital {
+      @add_vital_check(edit page, service, donor)
+    } else {
+      page.paragraph(supply_without(service, donor))
+    }
+  }
+
+  page.paragraph("It may give up these parts, but only for the machines named:")
+  page.blank_line()
+  for spare in spares { @add_spare(edit page, donor, spare) }
+  page.blank_line()
+  page.paragraph("Part taken: __________________________ For: __________________________")
+  page.paragraph("By: __________________________________ Date: _________________________")
+  page
+}
+
+// There's a tag for each machine that some card borrows from.
+pub fn Paperwork.tag_pages(self) -> List<Page> {
+  var pages = List<Page>()
+  for id: HolderId, holder in @station.holders {
+    if holder.kind is not :machine { continue }
+    spares =
+      holder.part_names().filter(spare => not @reliance.machines_relying_on(id, spare).is_empty())
+    if not spares.is_empty() { pages.push(@tag_page(id, spares)) }
+  }
+
   pages
 }
