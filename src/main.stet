@@ -7,7 +7,7 @@ import ./page
 import ./paperwork { Paperwork }
 import ./reading
 
-// Writes a repair card for each vital machine of a station, and a tag for each donor.
+// Writes a station's repair cards, donor tags and list of parts with no fallback.
 data Options {
   station: cli.File,  // the station file, which README.md describes
 }
@@ -22,7 +22,9 @@ fn main() -> u8 {
   }
 
   papers = Paperwork(station, crc.crc32(0, text).hex(8))
-  io.write_stdout(page.join(papers.card_pages() + papers.tag_pages())) catch e {
+  io.write_stdout(
+    page.join(papers.card_pages() + papers.tag_pages() + [papers.no_fallback_page()])
+  ) catch e {
     return io.report(3, "spares: the output is incomplete: {e}")
   }
 

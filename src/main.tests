@@ -4,6 +4,7 @@ import server/scenarios { CommandResult, run_command }
 const example_station: Str = embed "../example/station.txt"
 const example_cards: Str = embed "../example/cards.txt"
 const example_tags: Str = embed "../example/tags.txt"
+const example_no_fallback: Str = embed "../example/no-fallback.txt"
 
 fn with_tool(scene: fn()) {
   files: [(Str, [u8])] = [
@@ -15,8 +16,9 @@ fn with_tool(scene: fn()) {
 
 test "prints the example's papers" with scenarios {
   with_tool(() => {
-    expect run_command("station.txt")
-      == CommandResult { stdout: [example_cards, example_tags].join("\u{c}\n") }
+    expect run_command("station.txt") == CommandResult {
+      stdout: [example_cards, example_tags, example_no_fallback].join("\u{c}\n"),
+    }
   })
 }
 

@@ -1,4 +1,4 @@
-// Puts the cards and the donors' tags into words.
+// Puts the cards, the donors' tags and the list of parts with no fallback into words.
 import ./borrowing
 import ./cards { Card, Entry, Source }
 import ./counting { Holding }
@@ -96,31 +96,31 @@ fn Paperwork.add_source(self, edit page: Page, card: Card, part: Str, rank: Int,
   }
 }
 
-fn Paperwork.withheld_in_words(self, broken: HolderId, withheld: [HolderId]) -> Text {
-  withheld
-    .map(donor => {
-      short = @station.services.filter_map(service => {
-        if service.importance is :vital and borrowing.is_left_short(service, broken, donor) {
-          service.name
-        } else {
-          none
-        }
-      })
-
-      "{@station.holders[donor].name} (needed for {short.join(" and ")})"
+fn Paperwork.add_withheld(self, edit page: Page, margin: Str, card: Card, entry: Entry) {
+  if entry.withheld.is_empty() { return }
+  machines = entry.withheld.map(donor => {
+    short = @station.services.filter_map(service => {
+      is_reason =
+        service.importance is :vital and borrowing.is_left_short(service, card.machine, donor)
+      if is_reason { service.name } else { none }
     })
-    .join(", ")
+
+    "{@station.holders[donor].name} (needed for {short.join(" and ")})"
+  })
+
+  page.item(margin, "Do not take from: {machines.join(", ")}")
+}
+
+fn Paperwork.entry_heading(self, card: Card, entry: Entry) -> Text {
+  "{entry.part} - fitted: {count_and_spots(@station.holders[card.machine].parts[entry.part])}"
 }
 
 fn Paperwork.add_entry(self, edit page: Page, card: Card, entry: Entry) {
-  fitted = @station.holders[card.machine].parts[entry.part]
   page.blank_line()
-  page.paragraph("{entry.part} - fitted: {count_and_spots(fitted)}")
+  page.paragraph(@entry_heading(card, entry))
   for at, source in entry.sources { @add_source(edit page, card, entry.part, at + 1, source) }
   if entry.sources.is_empty() { page.item("  ", "NO FALLBACK") }
-  if not entry.withheld.is_empty() {
-    page.item("  ", "Do not take from: {@withheld_in_words(card.machine, entry.withheld)}")
-  }
+  @add_withheld(edit page, "  ", card, entry)
 }
 
 fn Paperwork.card_page(self, card: Card) -> Page {
@@ -212,4 +212,27 @@ pub fn Paperwork.tag_pages(self) -> List<Page> {
   }
 
   pages
+}
+
+pub fn Paperwork.no_fallback_page(self) -> Page {
+  var page = @new_page("PARTS WITH NO FALLBACK")
+  exposed = @cards.filter(card => card.entries.any(entry => entry.sources.is_empty()))
+  page.paragraph(
+    if exposed.is_empty() {
+      "None. Every listed part of every vital machine has a source."
+    } else {
+      "No shelf has these parts or a substitute, and no machine can spare one."
+    }
+  )
+  for card in exposed {
+    page.blank_line()
+    page.paragraph(name_and_location(@station.holders[card.machine]))
+    for entry in card.entries {
+      if not entry.sources.is_empty() { continue }
+      page.item("  ", @entry_heading(card, entry))
+      @add_withheld(edit page, "    ", card, entry)
+    }
+  }
+
+  page
 }
