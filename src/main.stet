@@ -3,16 +3,61 @@ import crc
 import io
 import system
 import ./outline { Mistake }
-import ./page
+import ./page { Page }
 import ./paperwork { Paperwork }
 import ./reading
 
 // Writes a station's repair cards, donor tags and list of parts with no fallback.
 data Options {
   station: cli.File,  // the station file, which README.md describes
+  out: cli.File?,     // save cards.txt, tags.txt and no-fallback.txt in DIR, and print nothing
 }
 
-Options is cli.Cli { station as "STATION" }
+Options is cli.Cli { station as "STATION", out as "--out DIR" }
+
+table Document | file_name: Str {
+  cards        | "cards.txt"
+  tags         | "tags.txt"
+  no_fallback  | "no-fallback.txt"
+}
+
+fn Document.pages(self, papers: Paperwork) -> List<Page> {
+  match self {
+    :cards => papers.card_pages()
+    :tags => papers.tag_pages()
+    :no_fallback => [papers.no_fallback_page()]
+  }
+}
+
+fn print_papers(papers: Paperwork) -> u8 {
+  pages = Document.all.flat_map(document => document.pages(papers))
+  io.write_stdout(page.join(pages)) catch e {
+    return io.report(3, "spares: the output is incomplete: {e}")
+  }
+
+  0
+}
+
+fn save_papers(papers: Paperwork, folder: Path, station_file: Path) -> u8 {
+  {
+    if Document.all.any(
+      document => io.is_same_file(station_file, "{folder}/{document.file_name}")
+    ) {
+      return io.report(2, "spares: saving in that folder would overwrite the station file")
+    }
+
+    io.make_folders(folder)
+
+    // Even an empty document is saved, or an earlier run's tags would be left beside the new cards.
+    for document in Document.all {
+      io.save("{folder}/{document.file_name}", page.join(document.pages(papers)))
+    }
+  } catch e {
+    return io.report(3, "spares: not every file was saved, so some may be out of date: {e}")
+  }
+
+  0
+}
 
 fn main() -> u8 {
   options = cli.read<Options>("spares") catch e { return cli.report(e) }
@@ -22,11 +67,8 @@ fn main() -> u8 {
   }
 
   papers = Paperwork(station, crc.crc32(0, text).hex(8))
-  io.write_stdout(
-    page.join(papers.card_pages() + papers.tag_pages() + [papers.no_fallback_page()])
-  ) catch e {
-    return io.report(3, "spares: the output is incomplete: {e}")
+  match options.out {
+    some(folder) => save_papers(papers, folder.path(), options.station.path())
+    none => print_papers(papers)
   }
-
-  0
 }

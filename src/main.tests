@@ -1,5 +1,5 @@
 // These tests run the real main on a simulated machine.
-import server/scenarios { CommandResult, run_command }
+import server/scenarios { CommandResult, read_file, run_command, write_file }
 
 const example_station: Str = embed "../example/station.txt"
 const example_cards: Str = embed "../example/cards.txt"
@@ -10,6 +10,7 @@ fn with_tool(scene: fn()) {
   files: [(Str, [u8])] = [
     ("station.txt", example_station),
     ("bad.txt", "machine Pump\n  supplies 1 to Tea\n"),
+    ("old/tags.txt", "old tags"),
   ]
   scenarios.run(main, autostart: false, files: files, scene)
 }
@@ -34,5 +35,49 @@ test "a missing file or a wrong option exits with 2" with scenarios {
     expect run_command("none.txt")
       == CommandResult { exit_code: 2, stderr: "spares: \"none.txt\": no such file or folder\n" }
     expect run_command("station.txt --nope").exit_code == 2
+  })
+}
+
+test "--out saves the three documents and prints nothing" with scenarios {
+  with_tool(() => {
+    folder = each("new/papers", "old")
+    expect run_command("station.txt --out {folder}") == CommandResult {}
+    expect read_file("{folder}/cards.txt") == example_cards
+    expect read_file("{folder}/tags.txt") == example_tags
+    expect read_file("{folder}/no-fallback.txt") == example_no_fallback
+  })
+}
+
+test "old tags are cleared when there are no donors, but kept when the file has a mistake"
+    with scenarios {
+  with_tool(() => {
+    expect run_command("bad.txt --out old").exit_code == 1
+    expect read_file("old/tags.txt") == "old tags"
+
+    write_file(
+      "lone.txt",
+      "service Heat\n vital\n needs 1\nmachine Stove\n supplies 1 to Heat\n 1 x Wick",
+    )
+    expect run_command("lone.txt --out old") == CommandResult {}
+    expect read_file("old/tags.txt") == ""
+  })
+}
+
+test "the station file is never overwritten" with scenarios {
+  with_tool(() => {
+    write_file("old/tags.txt", example_station)
+    expect run_command("old/tags.txt --out old") == CommandResult {
+      exit_code: 2,
+      stderr: "spares: saving in that folder would overwrite the station file\n",
+    }
+
+    expect read_file("old/tags.txt") == example_station and read_file("old/cards.txt") is none
+  })
+}
+
+test "a folder that can't be made exits with 3" with scenarios {
+  with_tool(() => {
+    outcome = run_command("station.txt --out bad.txt")
+    expect outcome.exit_code == 3 and outcome.stderr.starts_with("spares: not every file was saved")
   })
 }
