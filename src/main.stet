@@ -6,6 +6,7 @@ import ./outline { Mistake }
 import ./page { Page }
 import ./paperwork { Paperwork }
 import ./reading
+import ./warnings
 
 // Writes a station's repair cards, donor tags and list of parts with no fallback.
 data Options {
@@ -66,7 +67,16 @@ fn main() -> u8 {
     return io.report(1, "{options.station}:{line}: {system.unquoted_line(message)}")
   }
 
+  for warning in warnings.find(station) {
+    Log.line("{options.station}: warning: {system.unquoted_line(warning)}")
+  }
+
+  // With no cards, the list of parts with no fallback would wrongly say that all is well.
   papers = Paperwork(station, crc.crc32(0, text).hex(8))
+  if not papers.has_cards() {
+    return io.report(1, "{options.station}: no machine supplies a vital service")
+  }
+
   match options.out {
     some(folder) => save_papers(papers, folder.path(), options.station.path())
     none => print_papers(papers)

@@ -81,3 +81,16 @@ test "a folder that can't be made exits with 3" with scenarios {
     expect outcome.exit_code == 3 and outcome.stderr.starts_with("spares: not every file was saved")
   })
 }
+
+test "a warning doesn't stop the papers, but having no vital machine does" with scenarios {
+  with_tool(() => {
+    write_file("typo.txt", example_station + "shelf Hut\n  1 x Injecter\n")
+    outcome = run_command("typo.txt")
+    expect outcome.exit_code == 0 and outcome.stdout.contains("REPAIR CARD")
+    expect outcome.stderr == "typo.txt: warning: \"Injecter\" is on a shelf, but fits no machine\n"
+
+    write_file("empty.txt", "")
+    expect run_command("empty.txt")
+      == CommandResult { exit_code: 1, stderr: "empty.txt: no machine supplies a vital service\n" }
+  })
+}

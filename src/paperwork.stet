@@ -19,6 +19,8 @@ pub fn Paperwork.new(station: Station, edition: Str) -> Paperwork {
   Paperwork { station, edition, reliance: Reliance(all_cards), cards: all_cards }
 }
 
+pub fn Paperwork.has_cards(self) -> Bool { not @cards.is_empty() }
+
 fn Paperwork.new_page(self, title: Str) -> Page {
   Page(
     title,

@@ -1,0 +1,42 @@
+// Finds what's allowed in a station file, but is probably a slip or needs attention.
+import ./station { HolderId, Station }
+
+fn short_services(station: Station) -> List<Text> {
+  station.services.filter_map(service => {
+    supply = service.supplies.sum(each => i128(each.amount))
+    if service.importance is not :vital or supply >= service.needs { return none }
+    "{service.name} is short with every machine running: it has {supply} and needs {service.needs}"
+  })
+}
+
+fn empty_cards(station: Station) -> List<Text> {
+  var warnings = List<Text>()
+  for id: HolderId, holder in station.holders {
+    if holder.parts.is_empty() and station.is_vital(id) {
+      warnings.push("{holder.name} is vital, but lists no parts")
+    }
+  }
+
+  warnings
+}
+
+// Parts aren't declared, so a name that matches nothing is the only sign of a misspelling.
+fn unmatched_parts(station: Station) -> List<Text> {
+  var fitted = Set<Text>(), shelved = Set<Text>()
+  for holder in station.holders {
+    edit parts = if holder.kind is :machine { fitted } else { shelved }
+    parts.extend(holder.parts.keys())
+  }
+
+  substitutes = Set.of(station.substitutions.map(substitution => substitution.spare))
+  replaced = Set.of(station.substitutions.map(substitution => substitution.replaces))
+  unused = shelved.difference(fitted).difference(substitutes)
+  missing = substitutes.difference(fitted).difference(shelved)
+  unused.map(part => "\"{part}\" is on a shelf, but fits no machine")
+    + replaced.difference(fitted).map(part => "\"{part}\" has a substitute, but is in no machine")
+    + missing.map(part => "\"{part}\" is a substitute, but no shelf or machine has one")
+}
+
+pub fn find(station: Station) -> List<Text> {
+  short_services(station) + empty_cards(station) + unmatched_parts(station)
+}
