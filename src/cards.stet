@@ -14,8 +14,82 @@ pub data Entry {
 
 pub data Card { machine: HolderId, entries: List<Entry> }
 
+spec fn fits(station: Station, spare: Str, part: Str) -> Bool {
+  spare == part
+    or any stated in station.substitutions { stated.spare == spare and stated.replaces == part }
+}
+
+spec fn may_take_from(station: Station, broken: HolderId, holder: HolderId) -> Bool {
+  holder != broken
+    and (station.holders[holder].kind is :shelf or borrowing.can_be_spared(station, broken, holder))
+}
+
+// Every source has a spare that fits, and is a shelf or another machine that can be spared.
+spec fn has_only_usable_sources(station: Station, broken: HolderId, entry: Entry) -> Bool {
+  every source in entry.sources {
+    Int(source.holder) < station.holders.size
+      and station.holders[source.holder].parts.has(source.spare)
+      and fits(station, source.spare, entry.part)
+      and may_take_from(station, broken, source.holder)
+      and (source.cost is :shelf) == (station.holders[source.holder].kind is :shelf)
+  }
+}
+
+pub spec fn is_listed(sources: [Source], holder: HolderId, spare: Str) -> Bool {
+  any source in sources { source.holder == holder and source.spare == spare }
+}
+
+spec fn has_every_usable_source(station: Station, broken: HolderId, entry: Entry) -> Bool {
+  every holder: HolderId {
+    every spare: Text {
+      if Int(holder) < station.holders.size
+          and station.holders[holder].parts.has(spare)
+          and fits(station, spare, entry.part)
+          and may_take_from(station, broken, holder) {
+        is_listed(entry.sources, holder, spare)
+      }
+    }
+  }
+}
+
+spec fn is_cheapest_first(entry: Entry) -> Bool {
+  every later in 0..entry.sources.size {
+    every earlier in 0..later {
+      entry.sources[earlier].cost.rank() <= entry.sources[later].cost.rank()
+        and if entry.sources[later].cost is :shelf { entry.sources[earlier].cost is :shelf }
+    }
+  }
+}
+
+// The card has every part of its machine, each with just the usable sources, in order.
+spec fn is_right(station: Station, card: Card) -> Bool {
+  Int(card.machine) < station.holders.size
+    and every part, _ in station.holders[card.machine].parts {
+      any entry in card.entries { entry.part == part }
+    }
+    and every entry in card.entries {
+      has_only_usable_sources(station, card.machine, entry)
+        and has_every_usable_source(station, card.machine, entry)
+        and is_cheapest_first(entry)
+    }
+}
+
+// Just the holders that may be taken from have a cost, and just the shelves have a shelf's.
+spec fn are_costs_for(station: Station, broken: HolderId, costs: [Cost?]) -> Bool {
+  costs.size == station.holders.size and every holder: HolderId {
+    if Int(holder) < costs.size {
+      (costs[Int(holder)] is not none) == may_take_from(station, broken, holder)
+        and if costs[Int(holder)] is some(cost) {
+          (cost is :shelf) == (station.holders[holder].kind is :shelf)
+        }
+    }
+  }
+}
+
 // Returns the part, and then each of its substitutes once.
 fn acceptable_spares(station: Station, part: Str) -> List<Text> {
+  claim every spare: Text { result.has(spare) == fits(station, spare, part) }
+
   var spares: List<Text> = [part]
   for substitution in station.substitutions {
     if substitution.replaces == part { spares.push_unique(substitution.spare) }
@@ -35,10 +109,32 @@ fn cost_of_taking(station: Station, broken: HolderId, holder: HolderId) -> Cost?
 
 // `costs` has the cost of taking from each of the station's holders.
 fn make_entry(station: Station, broken: HolderId, costs: [Cost?], part: Str) -> Entry {
+  proved require are_costs_for(station, broken, costs)
+  claim result.part == part
+  claim has_only_usable_sources(station, broken, result)
+  claim has_every_usable_source(station, broken, result)
+  claim is_cheapest_first(result)
+
   spares = acceptable_spares(station, part)
   var sources = List<Source>(), withheld = List<HolderId>()
   for id: HolderId, holder in station.holders {
-    for spare in spares {
+    invariant every done: HolderId {
+      every spare in spares {
+        if Int(done) < Int(id)
+            and station.holders[done].parts.has(spare)
+            and costs[Int(done)] is not none {
+          is_listed(sources, done, spare)
+        }
+      }
+    }
+
+    spec found_before = sources
+    for at, spare in spares {
+      invariant every source in found_before { is_listed(sources, source.holder, source.spare) }
+      invariant every done in spares[..at] {
+        if holder.parts.has(done) and costs[Int(id)] is not none { is_listed(sources, id, done) }
+      }
+
       if not holder.parts.has(spare) { continue }
       if costs[Int(id)] is some(cost) {
         sources.push(Source { holder: id, spare, cost })
@@ -54,6 +150,9 @@ fn make_entry(station: Station, broken: HolderId, costs: [Cost?], part: Str) -> 
 }
 
 fn make_card(station: Station, machine: HolderId) -> Card {
+  proved require Int(machine) < station.holders.size
+  claim result.machine == machine and is_right(station, result)
+
   var costs = List<Cost?>()
   for holder: HolderId, _ in station.holders {
     costs.push(cost_of_taking(station, machine, holder))
@@ -64,6 +163,13 @@ fn make_card(station: Station, machine: HolderId) -> Card {
 }
 
 pub fn make_cards(station: Station) -> List<Card> {
+  claim every card in result { is_right(station, card) }
+  claim every machine: HolderId {
+    if Int(machine) < station.holders.size {
+      station.is_vital(machine) == any card in result { card.machine == machine }
+    }
+  }
+
   var cards = List<Card>()
   for machine: HolderId, _ in station.holders {
     if station.is_vital(machine) { cards.push(make_card(station, machine)) }

@@ -42,5 +42,9 @@ pub fn Service.is_supplied_by(self, machine: HolderId) -> Bool {
 }
 
 pub fn Station.is_vital(self, machine: HolderId) -> Bool {
+  claim result == any service in @services {
+    service.importance is :vital and any supply in service.supplies { supply.machine == machine }
+  }
+
   @services.any(service => service.importance is :vital and service.is_supplied_by(machine))
 }
