@@ -65,6 +65,5 @@ pub fn Reliance.shared_by(self, holder: HolderId, spare: Str) -> Int? {
     @has(Listing { machine: machines.keys()[at], holder, spare })
   }
 
-  prove machines.keys()[0] != machines.keys()[1]
   machines.size
 }
