@@ -22,3 +22,25 @@
 5. A spare that several cards rely on is marked on each of them.
 6. Every vital machine has a card with every one of its parts, and no usable source is left off.
    So a part is listed as having no fallback exactly when it has none.
+
+## Other rules
+
+- One usable spare counts as a fallback, even if the machine has more of that part. The card gives
+  both counts.
+- Cards list parts, and not assemblies. A source names the assembly that directly holds the part. So
+  only parts can be substituted, and a unit that's swapped whole should be listed as a part.
+- A card relies on every source that it lists, at any rank. A shared spare is marked however many
+  there are of it. The last page of the cards names the cards that share each shelf spare.
+- An ordinary service costs all its points if it's short without the donor and the broken machine,
+  by however little, and only if the donor supplies it.
+- Percentages are rounded down to whole numbers for ranking. Sources that still tie keep the order
+  of the station file.
+- A vital service that's short with every machine running gets a warning, and none of its machines
+  is offered as a donor.
+- A station with no vital machine is refused. So is an assembly that's empty or holds itself, and a
+  count that doesn't fit in a signed 64-bit number. Reading stops at the first mistake.
+- A part that's listed twice under one heading adds up. Only a shelf may list 0 of something.
+- Pages are wrapped at 78 columns, with a form feed between them. Each has an edition, which is a
+  checksum of the station file, so that papers from different versions of it can be told apart.
+- `--out` replaces its three files one at a time, each whole, and never overwrites the station file.
+  With no donors, tags.txt is empty.

@@ -1,3 +1,89 @@
 # Winter Spare Parts Cards
 
-Writes a card for each vital machine, showing where a replacement for every part can be found.
+No deliveries reach an Antarctic station for months, so a broken pump may have to be fixed with
+parts from the laundry. This command reads a list of the station's machines and stock, and writes
+three plain-text documents to print:
+
+- [cards.txt](example/cards.txt) has a repair card for each vital machine, with the sources of
+  every part, cheapest first. A spare that several cards list is marked `[SHARED by 3 cards]`.
+- [tags.txt](example/tags.txt) has a tag for each donor machine: what it may give up, for which
+  machines, and what to check before stopping it.
+- [no-fallback.txt](example/no-fallback.txt) lists the parts that have no source at all.
+
+## Running it
+
+    stet build -o tmp/spares
+    tmp/spares example/station.txt                    # prints all three
+    tmp/spares example/station.txt --out tmp/papers   # saves them in a folder
+
+It exits with 1 for a mistake in the station file, 2 for a wrong command line or a file that can't
+be read, and 3 if the output couldn't be written. Likely slips, such as a shelf part that fits no
+machine, get a warning on standard error.
+
+## The station file
+
+[example/station.txt](example/station.txt) is a whole one. Each heading starts at the margin, with
+its details indented below it, and the headings can come in any order.
+
+    station Kestrel Ridge            # optional: the name on each page
+
+    service Drinking water
+      vital                          # it must never be left short
+      needs 600 L/day                # a whole number, and a unit if you like
+
+    service Laundry
+      costs 3                        # points for leaving it short, on a scale of your own
+      needs 1
+
+    machine Melt pump                # vital, because it supplies a vital service
+      location Tank room             # optional
+      supplies 900 to Drinking water
+      1 x Motor
+      2 x Shaft seal
+
+    machine Washer
+      supplies 1 to Laundry
+      1 x Motor
+
+    assembly Motor                   # holds parts and other assemblies, to any depth
+      2 x Bearing 6204
+
+    shelf Store A                    # holds parts and whole assemblies, and may have a location
+      1 x Bearing 6204 sealed
+      0 x Shaft seal
+
+    substitute Bearing 6204 sealed   # works in this direction only
+      replaces Bearing 6204
+
+Any name that isn't an assembly is a part. Names match whatever their case and spacing. A comment
+starts at a `#` that begins a line or stands alone, so `Screw #10` is a name.
+
+A card assumes that only its own machine is down. If another is out of action, remove that one's
+`supplies` lines and run the command again.
+
+## How sources are ranked
+
+1. Shelves.
+2. Machines that supply no vital service. The one whose loss costs the fewest points comes first.
+3. Machines that back up a vital service. The one that leaves the highest percentage of its
+   tightest vital service's need comes first, and then the one that costs the fewest points.
+
+At the same cost, the part itself comes before a substitute. A machine is never offered if a vital
+service that it supplies would be short with both it and the broken machine stopped.
+
+## What's proved, and what's tested
+
+Proved, for the cards as they're worked out from any station that has been read and counted:
+
+- Just the vital machines get cards, and a card has every part of its machine.
+- A donor is never offered if a vital service that it supplies would be short without it and the
+  broken machine.
+- A source has the part itself, or a substitute in the direction stated. No such shelf is left off,
+  and nor is any other machine that can be spared.
+- Shelf stock comes before borrowing.
+- A spare counts as shared just when the cards of two or more machines list it.
+
+Only tested: reading the station file, counting through nested assemblies (against following every
+route), the donors' costs and so their order, and the printed cards, marks, tags and no-fallback
+list (against a plain model, on generated stations). The warnings and the saving of files have
+example tests. A station of 1,000 machines with 100 parts each takes about two seconds.

@@ -32,7 +32,7 @@ fn name_and_location(holder: Holder) -> Text {
   if holder.location is some(location) { "{holder.name} ({location})" } else { holder.name }
 }
 
-// For example "5 (1 on its own, 4 in Motor)".
+// For example "5 (1 in no assembly, 4 in Motor)".
 fn count_and_spots(holding: Holding) -> Text {
   if holding.spots is [only] {
     return if only.assembly is some(assembly) {
