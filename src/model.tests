@@ -6,19 +6,34 @@ import ./reading
 type Part = belt | nut | seal
 type Utility = water | laundry | power | sauna
 
-// The shelves come last in the file, so that its order can't be what puts them first on a card.
-type Place = m1 | m2 | m3 | m4 | m5 | store | hut
+// Each of these holds the next, and may hold the one after that too.
+type Assembly = motor | head | shaft
+
+// Both shelves come after machines, so that the file's order can't be what puts them first on a
+// card. One comes before machines too, so that a machine's number isn't its number among machines.
+type Place = m1 | m2 | m3 | hut | m4 | m5 | store
 
 type Amount = Int where 0 <= it <= 2
-type Need = Int where 1 <= it <= 3
+type Few = Int where 1 <= it <= 3
 type Points = Int where 0 <= it <= 3
 
+// These are few, so that some parts still have no source. One may repeat an earlier one's line.
+type Fittings = List<(Place, Assembly, Few)> where it.size <= 6
+
 data World {
-  needs: [Need; 4],
+  needs: [Few; 4],
   points: [Points; 4],
-  supplies: [[Amount; 4]; 5],
-  stock: [[Amount; 3]; 7],
+  supplies: [[Amount; 4]; 7],
+  loose_parts: [[Amount; 3]; 7],
+  fittings: Fittings,
+  heads_per_motor: Few,
+  shafts_per_motor: Amount,
+  shafts_per_head: Few,
+  assembly_parts: [[Amount; 3]; 3],
   can_replace: [[Bool; 3]; 3],
+  // The rest change how the file is written, but not what it says.
+  heading_order: [u8; 6],
+  refers_in_capitals: Bool,
 }
 
 const machines: [Place] = [:m1, :m2, :m3, :m4, :m5]
@@ -36,7 +51,25 @@ table location(place: Place) -> Str? {
   else   => none
 }
 
-fn World.has(self, place: Place, part: Part) -> Int { @stock[Int(place)][Int(part)] }
+// An assembly can't be empty, so a shaft always has a nut.
+fn World.parts_per(self, assembly: Assembly, part: Part) -> Int {
+  @assembly_parts[Int(assembly)][Int(part)] + Int(assembly is :shaft and part is :nut)
+}
+
+fn World.copies(self, place: Place, assembly: Assembly) -> Int {
+  listed = @fittings.sum(((at, what, count)) => count * Int(at == place and what == assembly))
+  listed + match assembly {
+    :motor => 0
+    :head => @copies(place, :motor) * @heads_per_motor
+    :shaft => @copies(place, :motor) * @shafts_per_motor + @copies(place, :head) * @shafts_per_head
+  }
+}
+
+fn World.loose(self, place: Place, part: Part) -> Int { @loose_parts[Int(place)][Int(part)] }
+
+fn World.has(self, place: Place, part: Part) -> Int {
+  @loose(place, part) + Assembly.all.sum(each => @copies(place, each) * @parts_per(each, part))
+}
 
 fn World.gives(self, place: Place, utility: Utility) -> Int {
   if machines.has(place) { @supplies[Int(place)][Int(utility)] } else { 0 }
@@ -46,32 +79,63 @@ fn World.supplied_by(self, place: Place) -> List<Utility> {
   Utility.all.filter(utility => @gives(place, utility) > 0)
 }
 
-fn World.file(self) -> Text {
-  var text = ""
-  for utility in Utility.all {
-    text.add("service {utility.name}\n needs {@needs[Int(utility)]}{unit(utility)}\n")
-    text.add(if vital.has(utility) { " vital\n" } else { " costs {@points[Int(utility)]}\n" })
+fn World.reference(self, name: Str) -> Text {
+  if @refers_in_capitals { name.upper_ascii() } else { name }
+}
+
+fn World.service_block(self, utility: Utility) -> Text {
+  importance = if vital.has(utility) { "vital" } else { "costs {@points[Int(utility)]}" }
+  "service {utility.name}\n needs {@needs[Int(utility)]}{unit(utility)}\n {importance}\n"
+}
+
+fn World.place_block(self, place: Place) -> Text {
+  var text = "{if machines.has(place) { "machine" } else { "shelf" }} {place.name}\n"
+  if location(place) is some(where_it_is) { text.add(" location {where_it_is}\n") }
+  for utility in @supplied_by(place) {
+    text.add(" supplies {@gives(place, utility)} to {@reference(utility.name)}\n")
   }
 
-  for place in Place.all {
-    text.add("{if machines.has(place) { "machine" } else { "shelf" }} {place.name}\n")
-    if location(place) is some(where_it_is) { text.add(" location {where_it_is}\n") }
-    for utility in @supplied_by(place) {
-      text.add(" supplies {@gives(place, utility)} to {utility.name}\n")
-    }
-
-    for part in Part.all.filter(each => @has(place, each) > 0) {
-      text.add(" {@has(place, part)} x {part.name}\n")
-    }
+  // The store lists even what it has run out of.
+  for part in Part.all.filter(each => place is :store or @loose(place, each) > 0) {
+    text.add(" {@loose(place, part)} x {part.name}\n")
   }
 
-  for spare in Part.all {
-    for part in Part.all.filter(each => @can_replace[Int(spare)][Int(each)]) {
-      text.add("substitute {spare.name}\n replaces {part.name}\n")
-    }
+  for (at, assembly, count) in @fittings {
+    if at == place { text.add(" {count} x {@reference(assembly.name)}\n") }
   }
 
   text
+}
+
+fn World.assembly_block(self, assembly: Assembly) -> Text {
+  var text = "assembly {assembly.name}\n"
+  if assembly is :motor { text.add(" {@heads_per_motor} x head\n") }
+  if assembly is :motor and @shafts_per_motor > 0 { text.add(" {@shafts_per_motor} x shaft\n") }
+  if assembly is :head { text.add(" {@shafts_per_head} x shaft\n") }
+  for part in Part.all.filter(each => @parts_per(assembly, each) > 0) {
+    text.add(" {@parts_per(assembly, part)} x {part.name}\n")
+  }
+
+  text
+}
+
+fn World.substitute_block(self, spare: Part) -> Text {
+  replaced = Part.all
+    .filter(part => @can_replace[Int(spare)][Int(part)])
+    .map(part => " replaces {@reference(part.name)}\n")
+  if replaced.is_empty() { "" } else { "substitute {@reference(spare.name)}\n{replaced.join("")}" }
+}
+
+fn World.file(self) -> Text {
+  groups = [
+    Utility.all.map(utility => @service_block(utility)).join(""),
+    Place.all.map(place => @place_block(place)).join(""),
+    Part.all.map(spare => @substitute_block(spare)).join(""),
+    @assembly_block(:motor),
+    @assembly_block(:head),
+    @assembly_block(:shaft),
+  ]
+  [0, 1, 2, 3, 4, 5].sorted_by(at => @heading_order[at]).map(at => groups[at]).join("")
 }
 
 fn World.left(self, utility: Utility, stopped: [Place]) -> Int {
@@ -126,9 +190,22 @@ fn World.relying(self, place: Place, spare: Part) -> List<Place> {
     .filter(broken => @parts_of(broken).any(part => @sources(broken, part).has((place, spare))))
 }
 
+fn World.stock(self, place: Place, part: Part) -> Text {
+  total = @has(place, part)
+  loose = @loose(place, part)
+  if loose == total { return "{total}" }
+  var spots: List<Text> = if loose > 0 { ["{loose} in no assembly"] } else { [] }
+  for assembly in Assembly.all {
+    count = @copies(place, assembly) * @parts_per(assembly, part)
+    if count > 0 { spots.push("{count} in {assembly.name}") }
+  }
+
+  if spots is [only] { only } else { "{total} ({spots.join(", ")})" }
+}
+
 fn World.stock_and_mark(self, place: Place, spare: Part) -> Text {
   cards = @relying(place, spare).size
-  "{@has(place, spare)}" + if cards >= 2 { " [SHARED by {cards} cards]" } else { "" }
+  @stock(place, spare) + if cards >= 2 { " [SHARED by {cards} cards]" } else { "" }
 }
 
 // Returns the words after the marker, in lines of at most 78 columns.
@@ -198,7 +275,7 @@ fn World.card(self, broken: Place) -> Text {
   text.add("Use the first source that still has the part. Borrow from only one machine,\n")
   text.add("and read its tag first: this card assumes that all the others are running.\n")
   for part in @parts_of(broken) {
-    text.add("\n" + lines("", "{part.name} - fitted: {@has(broken, part)}"))
+    text.add("\n" + lines("", "{part.name} - fitted: {@stock(broken, part)}"))
     for at, (place, spare) in @sources(broken, part) {
       action = if machines.has(place) { "Borrow" } else { "Shelf" }
       marker = "  {at + 1}. "
@@ -266,7 +343,7 @@ fn World.no_fallback(self) -> Text {
     parts = @parts_of(broken).filter(part => @sources(broken, part).is_empty())
     if not parts.is_empty() { text.add("\n{label(broken)}\n") }
     for part in parts {
-      text.add(lines("  ", "{part.name} - fitted: {@has(broken, part)}"))
+      text.add(lines("  ", "{part.name} - fitted: {@stock(broken, part)}"))
       text.add(@withheld_lines("    ", broken, part))
     }
   }
