@@ -39,6 +39,7 @@
   is offered as a donor.
 - A station with no vital machine is refused. So is an assembly that's empty or holds itself, and a
   count that doesn't fit in a signed 64-bit number. Reading stops at the first mistake.
+- A unit can't start with a digit, so `needs 1 200 L` is refused and not read as a need of 1.
 - A part that's listed twice under one heading adds up. Only a shelf may list 0 of something.
 - Pages are wrapped at 78 columns, with a form feed between them. Each has an edition, which is a
   checksum of the station file, so that papers from different versions of it can be told apart.

@@ -131,6 +131,12 @@ fn read_service(section: Section) -> Service {
   needs = only_line(section.body, "needs")
     else fail section.heading.mistake("this service needs a line such as \"needs 60 kW\"")
   (amount, unit) = needs.rest.cut(' ')
+
+  // Otherwise "needs 1 200 L" would be a need of 1, which almost any one machine could meet.
+  if unit?.get(0) is some(first) and first.is_digit() {
+    fail needs.mistake("write the number without spaces, and don't start its unit with a digit")
+  }
+
   Service {
     name: section.name(),
     importance: read_importance(section),

@@ -96,6 +96,13 @@ test "a service has to say what it needs and how much it matters" {
   expect refusal("service Heat\n  2 x Nut") == "2: expected a needs, vital or costs line"
 }
 
+test "a need that's written in groups of digits isn't read as its first group" {
+  heat = "service Heat\n  vital\n  needs "
+  expect refusal(heat + each("1 200", "1 200 kW", "1 200kW", "1\u{202f}200 kW"))
+    == "3: write the number without spaces, and don't start its unit with a digit"
+  expect parse(heat + "1200 m3").services[0].unit == "m3"
+}
+
 test "mistakes in supplies are refused" {
   heat = "service Heat\n  vital\n  needs 1\n"
   expect refusal(heat + "machine Boiler\n  supplies 1 to Haet") == `5: no service is called "Haet"`
