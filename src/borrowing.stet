@@ -1,6 +1,8 @@
 // Decides whether a machine may give up a part, and what that would cost the station.
 import ./station { HolderId, Service, Station }
 
+pub type Percent = i128 where it >= 0
+
 // The cases are in order, from cheapest to dearest.
 pub type Cost =
   // The part comes off a shelf, and nothing is stopped.
@@ -8,10 +10,24 @@ pub type Cost =
   // The donor supplies no vital service. `points` adds up the costs of the services left short.
   | comfort(points: i128)
   // The donor backs up vital services, of which the tightest keeps this percentage of its need.
-  | reserve(percent_left: i128, points: i128)
+  | reserve(percent_left: Percent, points: i128)
+
+// This is the order that README.md gives. It's written apart from `rank`, so that it checks it.
+pub spec fn is_cheaper(one: Cost, other: Cost) -> Bool {
+  match (one, other) {
+    (:shelf, :comfort(_) | :reserve(_, _)) | (:comfort(_), :reserve(_, _)) => true
+    (:comfort(points), :comfort(other_points)) => points < other_points
+    (:reserve(left, points), :reserve(other_left, other_points)) => {
+      left > other_left or (left == other_left and points < other_points)
+    }
+    else => false
+  }
+}
 
 // A lower rank is a lower cost.
 pub fn Cost.rank(self) -> (Int, i128, i128) {
+  claim never panics
+
   match self {
     :shelf => (0, 0, 0)
     :comfort(points) => (1, 0, points)

@@ -52,10 +52,16 @@ spec fn has_every_usable_source(station: Station, broken: HolderId, entry: Entry
   }
 }
 
+// At the same cost, the part itself comes before a substitute.
+spec fn may_come_before(first: Source, second: Source, part: Str) -> Bool {
+  borrowing.is_cheaper(first.cost, second.cost)
+    or (first.cost == second.cost and (first.spare == part or second.spare != part))
+}
+
 spec fn is_cheapest_first(entry: Entry) -> Bool {
   every later in 0..entry.sources.size {
     every earlier in 0..later {
-      entry.sources[earlier].cost.rank() <= entry.sources[later].cost.rank()
+      may_come_before(entry.sources[earlier], entry.sources[later], entry.part)
         and if entry.sources[later].cost is :shelf { entry.sources[earlier].cost is :shelf }
     }
   }
