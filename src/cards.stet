@@ -24,14 +24,22 @@ spec fn may_take_from(station: Station, broken: HolderId, holder: HolderId) -> B
     and (station.holders[holder].kind is :shelf or borrowing.can_be_spared(station, broken, holder))
 }
 
-// Every source has a spare that fits, and is a shelf or another machine that can be spared.
+spec fn is_real_cost(station: Station, broken: HolderId, holder: HolderId, cost: Cost) -> Bool {
+  match station.holders[holder].kind {
+    :shelf => cost is :shelf
+    :machine => cost is not :shelf and borrowing.is_donor_cost(station, broken, holder, cost)
+  }
+}
+
+// Every source has a spare that fits, is a shelf or another machine that can be spared, and carries
+// what taking from it would cost.
 spec fn has_only_usable_sources(station: Station, broken: HolderId, entry: Entry) -> Bool {
   every source in entry.sources {
     Int(source.holder) < station.holders.size
       and station.holders[source.holder].parts.has(source.spare)
       and fits(station, source.spare, entry.part)
       and may_take_from(station, broken, source.holder)
-      and (source.cost is :shelf) == (station.holders[source.holder].kind is :shelf)
+      and is_real_cost(station, broken, source.holder, source.cost)
   }
 }
 
@@ -80,14 +88,12 @@ spec fn is_right(station: Station, card: Card) -> Bool {
     }
 }
 
-// Just the holders that may be taken from have a cost, and just the shelves have a shelf's.
+// Just the holders that may be taken from have a cost, and it's their real one.
 spec fn are_costs_for(station: Station, broken: HolderId, costs: [Cost?]) -> Bool {
   costs.size == station.holders.size and every holder: HolderId {
     if Int(holder) < costs.size {
       (costs[Int(holder)] is not none) == may_take_from(station, broken, holder)
-        and if costs[Int(holder)] is some(cost) {
-          (cost is :shelf) == (station.holders[holder].kind is :shelf)
-        }
+        and if costs[Int(holder)] is some(cost) { is_real_cost(station, broken, holder, cost) }
     }
   }
 }
