@@ -60,6 +60,19 @@ spec fn has_every_usable_source(station: Station, broken: HolderId, entry: Entry
   }
 }
 
+spec fn must_be_withheld(station: Station, broken: HolderId, holder: HolderId, part: Str) -> Bool {
+  Int(holder) < station.holders.size
+    and holder != broken
+    and not may_take_from(station, broken, holder)
+    and any spare, _ in station.holders[holder].parts { fits(station, spare, part) }
+}
+
+spec fn withholds_just_the_needed(station: Station, broken: HolderId, entry: Entry) -> Bool {
+  every holder: HolderId {
+    entry.withheld.has(holder) == must_be_withheld(station, broken, holder, entry.part)
+  }
+}
+
 // At the same cost, the part itself comes before a substitute.
 spec fn may_come_before(first: Source, second: Source, part: Str) -> Bool {
   borrowing.is_cheaper(first.cost, second.cost)
@@ -85,6 +98,7 @@ spec fn is_right(station: Station, card: Card) -> Bool {
       has_only_usable_sources(station, card.machine, entry)
         and has_every_usable_source(station, card.machine, entry)
         and is_cheapest_first(entry)
+        and withholds_just_the_needed(station, card.machine, entry)
     }
 }
 
@@ -126,6 +140,7 @@ fn make_entry(station: Station, broken: HolderId, costs: [Cost?], part: Str) -> 
   claim has_only_usable_sources(station, broken, result)
   claim has_every_usable_source(station, broken, result)
   claim is_cheapest_first(result)
+  claim withholds_just_the_needed(station, broken, result)
 
   spares = acceptable_spares(station, part)
   var sources = List<Source>(), withheld = List<HolderId>()
@@ -140,12 +155,26 @@ fn make_entry(station: Station, broken: HolderId, costs: [Cost?], part: Str) -> 
       }
     }
 
+    invariant every done: HolderId {
+      withheld.has(done) == (Int(done) < Int(id) and must_be_withheld(station, broken, done, part))
+    }
+
     spec found_before = sources
+    spec withheld_before = withheld
     for at, spare in spares {
       invariant every source in found_before { is_listed(sources, source.holder, source.spare) }
       invariant every done in spares[..at] {
         if holder.parts.has(done) and costs[Int(id)] is not none { is_listed(sources, id, done) }
       }
+
+      invariant withheld
+        == if id != broken
+            and costs[Int(id)] is none
+            and any done in spares[..at] { holder.parts.has(done) } {
+              withheld_before + [id]
+            } else {
+              withheld_before
+            }
 
       if not holder.parts.has(spare) { continue }
       if costs[Int(id)] is some(cost) {
