@@ -1,6 +1,6 @@
 // Works out each vital machine's card: where every part can be found, cheapest first.
 import ./borrowing { Cost }
-import ./station { HolderId, Station }
+import ./station { HolderId, Service, Station }
 
 // A part in one place. `spare` is the part that's wanted, or a substitute for it.
 pub data Source { holder: HolderId, spare: Text, cost: Cost }
@@ -100,6 +100,23 @@ spec fn is_right(station: Station, card: Card) -> Bool {
         and is_cheapest_first(entry)
         and withholds_just_the_needed(station, card.machine, entry)
     }
+}
+
+spec fn shortfall(service: Service, stopped: [HolderId]) -> Int {
+  running =
+    service.supplies.sum(supply => if stopped.has(supply.machine) { 0 } else { supply.amount })
+  max(service.needs - running, 0)
+}
+
+// This is the harm that must never happen, and is written without the rule that picks the donors.
+// Stopping the donor adds to no vital service's shortfall, either during the repair or after it.
+spec fn does_no_harm(station: Station, broken: HolderId, donor: HolderId) -> Bool {
+  every service in station.services {
+    if service.importance is :vital {
+      shortfall(service, [broken, donor]) == shortfall(service, [broken])
+        and shortfall(service, [donor]) == shortfall(service, [])
+    }
+  }
 }
 
 // Just the holders that may be taken from have a cost, and it's their real one.
@@ -205,6 +222,14 @@ fn make_card(station: Station, machine: HolderId) -> Card {
 
 pub fn make_cards(station: Station) -> List<Card> {
   claim every card in result { is_right(station, card) }
+  claim every card in result {
+    every entry in card.entries {
+      every source in entry.sources {
+        source.cost is :shelf or does_no_harm(station, card.machine, source.holder)
+      }
+    }
+  }
+
   claim every machine: HolderId {
     if Int(machine) < station.holders.size {
       station.is_vital(machine) == any card in result { card.machine == machine }
@@ -217,4 +242,9 @@ pub fn make_cards(station: Station) -> List<Card> {
   }
 
   cards
+}
+
+proof fn sparing_does_no_harm(station: Station, broken: HolderId, donor: HolderId) {
+  about does_no_harm
+  claim if borrowing.can_be_spared(station, broken, donor) { does_no_harm(station, broken, donor) }
 }
