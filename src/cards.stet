@@ -222,6 +222,7 @@ fn make_card(station: Station, machine: HolderId) -> Card {
 
 pub fn make_cards(station: Station) -> List<Card> {
   claim every card in result { is_right(station, card) }
+  claim result.all_distinct(card => card.machine)
   claim every card in result {
     every entry in card.entries {
       every source in entry.sources {
@@ -238,6 +239,9 @@ pub fn make_cards(station: Station) -> List<Card> {
 
   var cards = List<Card>()
   for machine: HolderId, _ in station.holders {
+    invariant every card in cards { Int(card.machine) < Int(machine) }
+    invariant cards.all_distinct(card => card.machine)
+
     if station.is_vital(machine) { cards.push(make_card(station, machine)) }
   }
 

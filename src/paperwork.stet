@@ -13,6 +13,7 @@ const card_instructions = """
 
 // The edition is printed on every page, so that papers from different runs can be told apart.
 pub type Paperwork { station: read Station, edition: Text, cards: List<Card>, reliance: Reliance }
+  claim @reliance.counts(@cards)
 
 pub fn Paperwork.new(station: Station, edition: Str) -> Paperwork {
   all_cards = cards.make_cards(station)
@@ -81,6 +82,9 @@ fn Paperwork.cost_in_words(self, broken: HolderId, donor: HolderId) -> Text {
 }
 
 fn Paperwork.shared_mark(self, holder: HolderId, spare: Str) -> Text {
+  spec listed_on = sharing.count_cards_listing(@cards, holder, spare)
+  claim result == if listed_on >= 2 { " [SHARED by {listed_on} cards]" } else { "" }
+
   if @reliance.shared_by(holder, spare) is some(count) { " [SHARED by {count} cards]" } else { "" }
 }
 
