@@ -19,24 +19,92 @@ pub data Loop { names: List<Text> }
 // There are more of this part or assembly than an Int can count.
 pub data TooMany { name: Text }
 
-// Each assembly comes before all that it holds.
 pub type Assemblies { outermost_first: Map<Text, Contents> }
+  claim is_outermost_first(@outermost_first.entry_list())
 
-pub fn Assemblies.new(definitions: Map<Text, Contents>) -> Assemblies {
-  var nestings = List<(Text, Text)>()
-  for outer, contents in definitions {
-    for inner, _ in contents {
-      if definitions.has(inner) { nestings.push((outer, inner)) }
+// Each assembly comes before all that it holds, so none holds itself.
+spec fn is_outermost_first(assemblies: [MapEntry<Text, Contents>]) -> Bool {
+  every at in 0..assemblies.size {
+    every earlier in 0..=at { not assemblies[at].value.has(assemblies[earlier].key) }
+  }
+}
+
+// Says whether one assembly directly holds another, given their positions.
+spec fn holds_directly(definitions: Map<Text, Contents>, outer: Int, inner: Int) -> Bool {
+  0 <= outer < definitions.size
+    and 0 <= inner < definitions.size
+    and definitions.value_at(outer).has(definitions.key_at(inner))
+}
+
+fn list_nestings(definitions: Map<Text, Contents>) -> List<(Int, Int)> {
+  claim every outer in 0..definitions.size {
+    every inner in 0..definitions.size {
+      if holds_directly(definitions, outer, inner) { result.has((outer, inner)) }
     }
   }
 
-  innermost_first = match graph.dependency_order(definitions.keys(), nestings) {
-    :sorted(names) => names
-    :cycle(names) => fail Loop { names }
+  var nestings = List<(Int, Int)>()
+  for outer in 0..definitions.size {
+    invariant every done in 0..outer {
+      every inner in 0..definitions.size {
+        if holds_directly(definitions, done, inner) { nestings.has((done, inner)) }
+      }
+    }
+
+    held = definitions.value_at(outer).keys().filter_map(name => definitions.position(name))
+    prove every inner in 0..definitions.size {
+      if holds_directly(definitions, outer, inner) { held.has(inner) }
+    }
+
+    nestings.append(held.map(inner => (outer, inner)))
   }
 
+  nestings
+}
+
+// Returns the position of each assembly once, after those of all that it holds.
+fn innermost_first(definitions: Map<Text, Contents>) -> List<u32> {
+  claim if succeeds {
+    result.size == definitions.size and result.all_distinct(at => at)
+  }
+
+  claim if succeeds {
+    every at in result { at < definitions.size }
+  }
+
+  claim if succeeds {
+    every at in 0..definitions.size {
+      any listed in result { listed == at }
+    }
+  }
+
+  claim if succeeds {
+    every at in 0..result.size {
+      every later in at..result.size { not holds_directly(definitions, result[at], result[later]) }
+    }
+  }
+
+  // The library proves this sort, but not `graph.dependency_order`, which would take the names.
+  nesting = graph.Graph.from_edges(definitions.size, list_nestings(definitions))
+    else panic("a station has fewer than 2^30 assemblies and nestings")
+  order = nesting.reverse_toposort() catch graph.Cycle { nodes } {
+    fail Loop { names: nodes.map(at => definitions.key_at(at)) }
+  }
+
+  proof pigeonhole(range_list(0, definitions.size), at => at, order.map(at => Int(at)))
+  order
+}
+
+pub fn Assemblies.new(definitions: Map<Text, Contents>) -> Assemblies {
+  claim if succeeds {
+    every name: Text {
+      identical(result.outermost_first.get(name), definitions.get(name))
+    }
+  }
+
+  order = innermost_first(definitions).reversed()
   Assemblies {
-    outermost_first: Map.of(innermost_first.reversed(), name => (name, definitions[name])),
+    outermost_first: Map.of(order, at => (definitions.key_at(at), definitions.value_at(at))),
   }
 }
 
