@@ -1,6 +1,8 @@
 // Counts the parts in a machine or on a shelf, through every level of assemblies.
 import graph
 
+part counting_proofs
+
 // How many of each part or assembly something holds directly, by name.
 pub type Contents = Map<Text, Count>
 
@@ -110,13 +112,60 @@ pub fn Assemblies.new(definitions: Map<Text, Contents>) -> Assemblies {
 
 pub fn Assemblies.has(self, name: Str) -> Bool { @outermost_first.has(name) }
 
+// How many of `part` there are in one `name`, by every route through at most `levels` assemblies.
+spec fn Assemblies.parts_within(self, levels: Int, name: Str, part: Str) -> Int {
+  decreases levels
+
+  inside = @outermost_first.get(name) else return if name == part { 1 } else { 0 }
+  if levels <= 0 { return 0 }
+  inside.entry_list().sum(item => item.value * @parts_within(levels - 1, item.key, part))
+}
+
+// No route passes through an assembly twice, so this many levels cover them all.
+spec fn Assemblies.parts_in_one(self, name: Str, part: Str) -> Int {
+  @parts_within(@outermost_first.size, name, part)
+}
+
+spec fn Assemblies.parts_in(self, contents: Contents, part: Str) -> Int {
+  contents.entry_list().sum(item => item.value * @parts_in_one(item.key, part))
+}
+
+// The same, for a count that's under way.
+spec fn Assemblies.parts_among(self, found: Map<Text, Holding>, part: Str) -> Int {
+  found.entry_list().sum(item => item.value.count * @parts_in_one(item.key, part))
+}
+
 fn Holding.add(edit self, name: Str, spot: Spot) {
   @count = @count.checked_add(spot.count) else fail TooMany { name }
   @spots.push(spot)
 }
 
-fn add_copies(edit found: Map<Text, Holding>, contents: Contents, copies: Count, assembly: Str?) {
+fn Assemblies.add_copies(
+  self,
+  edit found: Map<Text, Holding>,
+  contents: Contents,
+  copies: Count,
+  assembly: Str?,
+) {
+  claim if succeeds {
+    every part: Text {
+      @parts_among(found, part)
+        == @parts_among(old found, part) + copies * @parts_in(contents, part)
+    }
+  }
+
+  claim every name, _ in found { (old found).has(name) or contents.has(name) }
+
+  spec var done = 0
   for name, each_holds in contents {
+    invariant every part: Text {
+      @parts_among(found, part)
+        == @parts_among(old found, part)
+          + copies * contents.entry_list()[..done]
+            .sum(item => item.value * @parts_in_one(item.key, part))
+    }
+
+    spec done += 1
     count = each_holds.checked_mul(copies) else fail TooMany { name }
     spot = Spot { assembly, count }
     if edit found.get(name) is some(holding) {
@@ -129,15 +178,39 @@ fn add_copies(edit found: Map<Text, Holding>, contents: Contents, copies: Count,
 
 // Returns what's left of `contents` when every assembly in it has been taken apart.
 pub fn Assemblies.count_parts(self, contents: Contents) -> Map<Text, Holding> {
+  claim if succeeds {
+    every part: Text {
+      (result.get(part)?.count else 0) == @parts_in(contents, part)
+    }
+  }
+
+  claim if succeeds {
+    every name, _ in result { not @outermost_first.has(name) }
+  }
+
   var found = Map<Text, Holding>()
-  add_copies(edit found, contents, 1, none)
+  @add_copies(edit found, contents, 1, none)
 
   // In this order, all the copies of an assembly are found before it's taken apart. So each is
   // opened once, however many routes lead to it.
-  for name, inside in @outermost_first {
-    if found.swap_remove(name) is some(copies) {
-      add_copies(edit found, inside, copies.count, name)
+  for at in 0..@outermost_first.size {
+    invariant every part: Text { @parts_among(found, part) == @parts_in(contents, part) }
+    invariant every done in 0..at { not found.has(@outermost_first.key_at(done)) }
+
+    name = @outermost_first.key_at(at)
+    prove every part: Text {
+      @parts_in_one(name, part) == @parts_in(@outermost_first.value_at(at), part)
+    } by {
+      no_level_is_missed(self, name, part)
     }
+
+    if found.swap_remove(name) is some(copies) {
+      @add_copies(edit found, @outermost_first.value_at(at), copies.count, name)
+    }
+  }
+
+  prove every part: Text { @parts_among(found, part) == (found.get(part)?.count else 0) } by {
+    only_parts_are_left(self, found, part)
   }
 
   found
