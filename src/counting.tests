@@ -63,3 +63,40 @@ test "counts agree with following every route" (nestings: List<(Item, Item, Few)
     }
   }
 }
+
+// Says whether some route of at most this many steps leads from one name down to the other.
+fn leads_to(definitions: Map<Text, Contents>, from: Str, to: Str, steps: Int) -> Bool {
+  contents = definitions.get(from) else return false
+  steps > 0
+    and contents.keys().any(inner => inner == to or leads_to(definitions, inner, to, steps - 1))
+}
+
+// The proofs only cover assemblies that are accepted, and say nothing of where the parts sit.
+test "just a real loop is refused, and otherwise each part is placed in its own assembly" (
+  nestings: List<(Item, Item, Few)>,
+) {
+  var definitions = Map<Text, Contents>()
+  for (outer, inner, count) in nestings {
+    // A line that makes a loop is checked and then left out, so that the nesting goes on growing.
+    var longer = copy definitions
+    longer.get_or_insert(outer.name, Map())[inner.name] = count
+    has_loop = leads_to(longer, outer.name, outer.name, longer.size)
+    assemblies = Assemblies(longer) catch Loop { names } {
+      expect has_loop and not names.is_empty()
+      for at, name in names { expect longer[name].has(names[(at + 1) % names.size]) }
+      continue
+    }
+
+    expect not has_loop
+    definitions = longer
+    for part, holding in assemblies.count_parts(holds([(outer.name, 1)])) {
+      for name, inside in definitions {
+        // With its definition left out, an assembly is counted like a part.
+        others = definitions.filter((other, _) => other != name)
+        copies = count_by_every_route(others, outer.name, name)
+        expect holding.spots.sum(spot => if spot.assembly == name { spot.count } else { 0 })
+          == copies * (inside.get(part) else 0)
+      }
+    }
+  }
+}
