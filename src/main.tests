@@ -1,4 +1,5 @@
 // These tests run the real main on a simulated machine.
+import tasks
 import server/scenarios { CommandResult, read_file, run_command, write_file }
 
 const example_station: Str = embed "../example/station.txt"
@@ -63,15 +64,62 @@ test "old tags are cleared when there are no donors, but kept when the file has 
   })
 }
 
+const file_names: [Str] = ["cards.txt", "tags.txt", "no-fallback.txt"]
+
 test "the station file is never overwritten" with scenarios {
   with_tool(() => {
-    write_file("old/tags.txt", example_station)
-    expect run_command("old/tags.txt --out old") == CommandResult {
+    name = each(file_names)
+    write_file("old/{name}", example_station)
+    before = read_papers("old")
+    expect run_command("old/{name} --out old") == CommandResult {
       exit_code: 2,
       stderr: "spares: saving in that folder would overwrite the station file\n",
     }
 
-    expect read_file("old/tags.txt") == example_station and read_file("old/cards.txt") is none
+    expect read_file("old/{name}") == example_station and read_papers("old") == before
+  })
+}
+
+fn read_papers(folder: Str) -> List<Text?> { file_names.map(name => read_file("{folder}/{name}")) }
+
+// Writes next.txt, which is the example after a delivery, and returns the papers for it.
+fn restock() -> List<Text?> {
+  write_file("next.txt", example_station + "shelf Hut\n  1 x Injector\n")
+  expect run_command("next.txt --out next") == CommandResult {}
+  read_papers("next")
+}
+
+const example_papers: List<Text?> = [example_cards, example_tags, example_no_fallback]
+
+test "whatever fails, each saved file is whole, and all are new if the run succeeded"
+    with scenarios {
+  with_tool(() => {
+    restocked = restock()
+    expect run_command("station.txt --out papers") == CommandResult {}
+
+    var exit_code = -1
+    simulate(() => { exit_code = run_command("next.txt --out papers").exit_code })
+    scenarios.power_loss()
+    for at, saved in read_papers("papers") {
+      expect saved == restocked[at] or (exit_code != 0 and saved == example_papers[at])
+    }
+
+    expect run_command("next.txt --out papers") == CommandResult {}
+    expect read_papers("papers") == restocked
+  })
+}
+
+test "two runs that save in one folder at once leave each file whole" with scenarios {
+  with_tool(() => {
+    restocked = restock()
+    simulate(only: [], () => {
+      outcomes = tasks.map(["station.txt", "next.txt"], file => run_command("{file} --out papers"))
+      expect outcomes.all(outcome => outcome == CommandResult {})
+    })
+
+    for at, saved in read_papers("papers") {
+      expect saved == restocked[at] or saved == example_papers[at]
+    }
   })
 }
 
