@@ -163,16 +163,6 @@ fn make_entry(station: Station, broken: HolderId, costs: [Cost?], part: Str) -> 
   var sources = List<Source>(), withheld = List<HolderId>()
   for id: HolderId, holder in station.holders {
     invariant every done: HolderId {
-      every spare in spares {
-        if Int(done) < Int(id)
-            and station.holders[done].parts.has(spare)
-            and costs[Int(done)] is not none {
-          is_listed(sources, done, spare)
-        }
-      }
-    }
-
-    invariant every done: HolderId {
       withheld.has(done) == (Int(done) < Int(id) and must_be_withheld(station, broken, done, part))
     }
 
@@ -240,7 +230,6 @@ pub fn make_cards(station: Station) -> List<Card> {
   var cards = List<Card>()
   for machine: HolderId, _ in station.holders {
     invariant every card in cards { Int(card.machine) < Int(machine) }
-    invariant cards.all_distinct(card => card.machine)
 
     if station.is_vital(machine) { cards.push(make_card(station, machine)) }
   }

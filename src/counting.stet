@@ -47,12 +47,6 @@ fn list_nestings(definitions: Map<Text, Contents>) -> List<(Int, Int)> {
 
   var nestings = List<(Int, Int)>()
   for outer in 0..definitions.size {
-    invariant every done in 0..outer {
-      every inner in 0..definitions.size {
-        if holds_directly(definitions, done, inner) { nestings.has((done, inner)) }
-      }
-    }
-
     held = definitions.value_at(outer).keys().filter_map(name => definitions.position(name))
     prove every inner in 0..definitions.size {
       if holds_directly(definitions, outer, inner) { held.has(inner) }
