@@ -73,17 +73,45 @@ service that it supplies would be short with both it and the broken machine stop
 
 ## What's proved, and what's tested
 
-Proved, for the cards as they're worked out from any station that has been read and counted:
+The proofs start after the station file has been read, and stop before the pages are written. They
+cover runs that finish, and rely on the claims of Stet's standard and graph libraries.
 
-- Just the vital machines get cards, and a card has every part of its machine.
+Proved of the counts, for any assemblies and parts lists that are accepted:
+
+- A part's count includes every nested assembly, by every route and to any depth. No assembly is
+  left unopened, and none that holds itself is accepted.
+- The numbers that say where those parts sit add up to that count.
+
+Proved of the cards, as they're worked out for any station:
+
+- Just the vital machines get cards, one each, and a card has every part of its machine.
 - A donor is never offered if a vital service that it supplies would be short without it and the
-  broken machine.
+  broken machine. Stopping an offered donor never makes a vital service short, or shorter than it
+  was, either during the repair or after it.
 - A source has the part itself, or a substitute in the direction stated. No such shelf is left off,
   and nor is any other machine that can be spared.
-- Shelf stock comes before borrowing.
-- A spare counts as shared just when the cards of two or more machines list it.
+- The machines that are withheld are just the others that have the part or a substitute, but can't
+  be spared.
+- Each donor is ranked by its real cost: the points of the ordinary services that it would leave
+  short, and the percentage left of its tightest vital service.
+- Sources come in the order given above. So shelf stock comes before borrowing, a cheaper donor
+  before a dearer one, and at the same cost the part itself before a substitute.
+- A spare gets a SHARED mark just when two or more cards list it, and the mark has the number of
+  those cards. Putting the mark on the pages is only tested.
 
-Only tested: reading the station file, counting through nested assemblies (against following every
-route), the donors' costs and so their order, and the printed cards, marks, tags and no-fallback
-list (against a plain model, on generated stations). The warnings and the saving of files have
-example tests. A station of 1,000 machines with 100 parts each takes about two seconds.
+Only tested:
+
+- **Reading the file, and all that's printed.** Generated station files are read, and every
+  character of their cards, tags and no-fallback list is compared with a plain model's. That covers
+  the "Cost:" lines, the reasons under "Do not take from", the tags' checklists, the order of
+  sources that tie, and that nothing is listed twice. Those stations have five machines, two
+  shelves, four services, three parts and three levels of assemblies.
+- **Which assembly a part is said to be in,** and that assemblies are only refused as a loop if
+  they make one, on generated assemblies.
+- **Saving.** In simulated crashes, power cuts and disk faults, each file is left old or new, and
+  never in part, and all three are new after an exit code of 0. Two runs at once leave each file
+  whole, but may leave a mix of editions.
+- **The other refusals, the warnings and not overwriting the station file,** by examples.
+- **Size.** A station of 1,000 machines with 100 parts each takes two to three seconds.
+
+Checked on every run: a count that doesn't fit in 64 bits is refused.
