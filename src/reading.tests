@@ -103,6 +103,10 @@ test "a need that's written in groups of digits isn't read as its first group" {
   expect parse(heat + "1200 m3").services[0].unit == "m3"
 }
 
+test "a need that's written as a product isn't read as its first number" {
+  expect parse("service Power\n  vital\n  needs 2 x 40 kW") fails Mistake { line: 3, .. }
+}
+
 test "mistakes in supplies are refused" {
   heat = "service Heat\n  vital\n  needs 1\n"
   expect refusal(heat + "machine Boiler\n  supplies 1 to Haet") == `5: no service is called "Haet"`
