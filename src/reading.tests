@@ -107,6 +107,29 @@ test "a need that's written as a product isn't read as its first number" {
   expect parse("service Power\n  vital\n  needs 2 x 40 kW") fails Mistake { line: 3, .. }
 }
 
+type Amount = Int where it >= 1
+
+const units: [Str] = ["kW", "L per day", "m3", "m³/h", "kg CO2", "°C", "%", "кВт"]
+const joins: [Str] = [" ", " x ", " x", " X", " × ", " *", " + ", " - ", " to ", " ,", " .", " ("]
+
+test "a need with one number is that number, whatever its unit" (amount: Amount) {
+  unit = each(units)
+  service = parse("service Heat\n  vital\n  needs {amount} {unit}").services[0]
+  expect service.needs == amount and service.unit == unit
+}
+
+test "a need with two numbers is refused, however they're joined" (first: Amount, second: Amount) {
+  for number in ["{second}", "２", "٢", "½", "³"] {
+    for join in joins {
+      for unit in units {
+        for need in ["{first}{join}{number} {unit}", "{first} {unit}{join}{number}"] {
+          expect parse("service Heat\n  vital\n  needs {need}") fails Mistake { line: 3, .. }
+        }
+      }
+    }
+  }
+}
+
 test "mistakes in supplies are refused" {
   heat = "service Heat\n  vital\n  needs 1\n"
   expect refusal(heat + "machine Boiler\n  supplies 1 to Haet") == `5: no service is called "Haet"`
