@@ -39,7 +39,9 @@
   is offered as a donor.
 - A station with no vital machine is refused. So is an assembly that's empty or holds itself, and a
   count that doesn't fit in a signed 64-bit number. Reading stops at the first mistake.
-- A unit can't start with a digit, so `needs 1 200 L` is refused and not read as a need of 1.
+- A unit can't have a number in it, so `needs 1 200 L`, `needs 2 x 40 kW` and `needs 9 kW at 230 V`
+  are refused. One digit straight after a letter other than x is allowed, as in m3 or CO2. Words
+  aren't interpreted, so `needs 2 thousand L` is a need of 2, and its supplies count thousands too.
 - A part that's listed twice under one heading adds up. Only a shelf may list 0 of something.
 - Pages are wrapped at 78 columns, with a form feed between them. Each has an edition, which is a
   checksum of the station file, so that papers from different versions of it can be told apart.

@@ -122,6 +122,18 @@ fn read_importance(section: Section) -> Importance {
   }
 }
 
+// A digit straight after a letter is part of a name, as in m3 or CO2, unless the letter is an x.
+fn has_number(unit: Str) -> Bool {
+  var previous: Char = ' '
+  for char in unit.chars {
+    is_numeral = unicode.category(char) is :decimal_number | :letter_number | :other_number
+    if is_numeral and (not unicode.is_letter(previous) or previous is 'x' | 'X') { return true }
+    previous = char
+  }
+
+  false
+}
+
 fn read_service(section: Section) -> Service {
   if section.body.first_where(line => line.keyword is not "needs" | "vital" | "costs")
       is some(line) {
@@ -132,9 +144,10 @@ fn read_service(section: Section) -> Service {
     else fail section.heading.mistake("this service needs a line such as \"needs 60 kW\"")
   (amount, unit) = needs.rest.cut(' ')
 
-  // Otherwise "needs 1 200 L" would be a need of 1, which almost any one machine could meet.
-  if unit?.get(0) is some(first) and first.is_digit() {
-    fail needs.mistake("write the number without spaces, and don't start its unit with a digit")
+  // Otherwise "needs 1 200 L" would be a need of 1, and "needs 2 x 40 kW" a need of 2, which almost
+  // any one machine could meet.
+  if unit is some(words) and has_number(words) {
+    fail needs.mistake("write the need as one number without spaces, and put no other in its unit")
   }
 
   Service {

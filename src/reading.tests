@@ -99,7 +99,7 @@ test "a service has to say what it needs and how much it matters" {
 test "a need that's written in groups of digits isn't read as its first group" {
   heat = "service Heat\n  vital\n  needs "
   expect refusal(heat + each("1 200", "1 200 kW", "1 200kW", "1\u{202f}200 kW"))
-    == "3: write the number without spaces, and don't start its unit with a digit"
+    == "3: write the need as one number without spaces, and put no other in its unit"
   expect parse(heat + "1200 m3").services[0].unit == "m3"
 }
 
