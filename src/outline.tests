@@ -20,3 +20,7 @@ test "a line that's out of place or can't be printed is refused" {
   expect parse("machine Pump\n  2 x Motor\n    2 x Bearing") fails Mistake { line: 3, .. }
   expect parse("machine Pump\u{1b}[2J") fails Mistake { line: 1, .. }
 }
+
+test "a stray carriage return doesn't turn the next line into part of a location" {
+  expect parse("machine Boiler\n  location Hut\r  supplies 1 to Heat") fails Mistake { line: 2, .. }
+}
