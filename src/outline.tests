@@ -24,3 +24,32 @@ test "a line that's out of place or can't be printed is refused" {
 test "a stray carriage return doesn't turn the next line into part of a location" {
   expect parse("machine Boiler\n  location Hut\r  supplies 1 to Heat") fails Mistake { line: 2, .. }
 }
+
+// These are all that Unicode counts as ending a line.
+const line_ends: [Str] = ["\n", "\r\n", "\r", "\u{b}", "\u{c}", "\u{85}", "\u{2028}", "\u{2029}"]
+
+const rows: [Str] = [
+  "# the hut",
+  "machine Boiler",
+  "  location Hut",
+  "  supplies 1 to Heat # at most",
+  "  # counted in May",
+  "  2 x Seal",
+  "shelf Store",
+]
+
+test "whatever ends a line, the next is read as its own line, or that place is refused" {
+  end = each(line_ends)
+  at = each(1..rows.size)
+  blocks = parse(rows[..at].join("\n") + end + rows[at..].join("\n")) catch Mistake { line, .. } {
+    expect line == at and not end.ends_with("\n")
+    return
+  }
+
+  expect blocks == parse(rows.join("\n"))
+}
+
+test "a page break or another line end does no harm after a line's last word" {
+  expect parse("machine Pump{each(line_ends)}\n  2 x Seal")[0].body[0].rest == "x Seal"
+  expect parse("machine Pump\n\u{c}\n  2 x Seal")[0].body[0].rest == "x Seal"
+}
