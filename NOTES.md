@@ -42,6 +42,7 @@
 - A unit can't have a number in it, so `needs 1 200 L`, `needs 2 x 40 kW` and `needs 9 kW at 230 V`
   are refused. One digit straight after a letter other than x is allowed, as in m3 or CO2. Words
   aren't interpreted, so `needs 2 thousand L` is a need of 2, and its supplies count thousands too.
+- Lines end with LF or CR LF. Any other line break between two words is refused, even in a comment.
 - A part that's listed twice under one heading adds up. Only a shelf may list 0 of something.
 - Pages are wrapped at 78 columns, with a form feed between them. Each has an edition, which is a
   checksum of the station file, so that papers from different versions of it can be told apart.

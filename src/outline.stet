@@ -22,9 +22,21 @@ fn words_before_comment(text: Str) -> List<Str> {
   words
 }
 
+// Some editors start a new line at each of these and some don't, so there's no telling what's
+// meant.
+fn has_stray_line_break(text: Str) -> Bool {
+  unicode.trim(text)
+    .char_list()
+    .any(char => char is '\r' | '\u{b}' | '\u{c}' | '\u{85}' | '\u{2028}' | '\u{2029}')
+}
+
 pub fn parse(text: Str) -> List<Block> {
   var blocks = List<Block>(), body_indent = ""
   for index, source in text.lines() {
+    if has_stray_line_break(source) {
+      fail Mistake { line: index + 1, message: "this line has a line break that isn't LF or CR LF" }
+    }
+
     words = words_before_comment(source)
     [keyword, ..] = words else continue
     line = Line { number: index + 1, keyword, rest: words[1..].join(" ") }
