@@ -29,6 +29,11 @@ test "names match whatever their case and spacing, and repeated lines add up" {
   expect station.holders[0].parts["Ölfilter A"].count == 3
 }
 
+test "an assembly is still opened if its name was pasted with a soft hyphen" {
+  station = parse("machine Pump\n  1 x Mo\u{ad}tor\nassembly Motor\n  2 x Bearing")
+  expect station.holders[0].parts.keys() == ["Bearing"]
+}
+
 test "mistakes in headings are refused" {
   expect refusal("2 x Seal")
     .starts_with("1: a line at the margin has to start with one of: station,")
