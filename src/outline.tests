@@ -19,6 +19,7 @@ test "a line that's out of place or can't be printed is refused" {
   expect parse("\n  2 x Seal") fails Mistake { line: 2, .. }
   expect parse("machine Pump\n  2 x Motor\n    2 x Bearing") fails Mistake { line: 3, .. }
   expect parse("machine Pump\u{1b}[2J") fails Mistake { line: 1, .. }
+  expect parse("machine Pump\n  \u{202e}12 x Seal") fails Mistake { line: 2, .. }
 }
 
 test "a stray carriage return doesn't turn the next line into part of a location" {

@@ -34,6 +34,20 @@ test "an assembly is still opened if its name was pasted with a soft hyphen" {
   expect station.holders[0].parts.keys() == ["Bearing"]
 }
 
+const example_station: Str = embed "../example/station.txt"
+
+// A soft hyphen, zero-width spaces and joiners, a variation selector and a byte-order mark.
+const invisible: [Str] = ["\u{ad}", "\u{200b}", "\u{200d}", "\u{2060}", "\u{fe0f}", "\u{feff}"]
+
+test "invisible characters change nothing, wherever they are" (places: List<(u16, u8)>) {
+  var chars = example_station.char_list().map(char => "{char}")
+  for (at, which) in places {
+    chars.insert(Int(at) % chars.size, invisible[Int(which) % invisible.size])
+  }
+
+  expect parse(chars.join("")) == parse(example_station)
+}
+
 test "mistakes in headings are refused" {
   expect refusal("2 x Seal")
     .starts_with("1: a line at the margin has to start with one of: station,")
