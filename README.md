@@ -55,8 +55,10 @@ its details indented below it, and the headings can come in any order.
     substitute Bearing 6204 sealed   # works in this direction only
       replaces Bearing 6204
 
-Any name that isn't an assembly is a part. Names match whatever their case and spacing. A comment
-starts at a `#` that begins a line or stands alone, so `Screw #10` is a name.
+Any name that isn't an assembly is a part. Names match whatever their case and however many spaces
+are between their words, but `Belt A42` isn't `Belt A 42`. Invisible characters, such as a soft
+hyphen in pasted text, are dropped. A comment starts at a `#` that begins a line or stands alone, so
+`Screw #10` is a name, while `Screw # 10` is just `Screw`.
 
 A card assumes that only its own machine is down. If another is out of action, remove that one's
 `supplies` lines and run the command again.

@@ -30,9 +30,18 @@ fn has_stray_line_break(text: Str) -> Bool {
     .any(char => char is '\r' | '\u{b}' | '\u{c}' | '\u{85}' | '\u{2028}' | '\u{2029}')
 }
 
+// Pasted text can hold soft hyphens and zero-width spaces, which would keep two names that look the
+// same from matching. Marks that reorder a line are kept, so that they're refused.
+fn without_invisible(text: Str) -> Text {
+  unicode
+    .split_where(text, char => unicode.is_default_ignorable(char) and not char.is_unsafe_to_print())
+    .join("")
+}
+
 pub fn parse(text: Str) -> List<Block> {
   var blocks = List<Block>(), body_indent = ""
-  for index, source in text.lines() {
+  visible = without_invisible(text)
+  for index, source in visible.lines() {
     if has_stray_line_break(source) {
       fail Mistake { line: index + 1, message: "this line has a line break that isn't LF or CR LF" }
     }
