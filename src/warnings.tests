@@ -29,3 +29,8 @@ test "part names that match nothing" {
       `"Rope" is a substitute, but no shelf or machine has one`,
     ]
 }
+
+test "an assembly whose name is misspelled in its machine" {
+  expect warnings_for("machine Pump\n  1 x Moter\nassembly Motor\n  2 x Bearing")
+    == [`"Motor" is an assembly, but no machine, shelf or assembly lists it`]
+}
