@@ -18,7 +18,7 @@ three plain-text documents to print:
 
 It exits with 1 for a mistake in the station file, 2 for a wrong command line or a file that can't
 be read, and 3 if the output couldn't be written. Likely slips, such as a shelf part that fits no
-machine, get a warning on standard error.
+machine or an assembly that nothing lists, get a warning on standard error.
 
 ## The station file
 

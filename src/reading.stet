@@ -51,8 +51,9 @@ fn read_number(line: Line, digits: Str, at_least: Int) -> Int {
   )
 }
 
-// Gives each part and assembly the spelling with which it was first read.
-type Spellings { by_key: Map<Text, Text> = Map() }
+// Gives each part and assembly the spelling with which it was first read. `listed_keys` has those
+// that some parts list names, even with a count of 0.
+type Spellings { by_key: Map<Text, Text> = Map(), listed_keys: Set<Text> = Set() }
 
 fn Spellings.of(edit self, name: Str) -> Text {
   @by_key.get_or_insert(unicode.name_key(name), name)
@@ -69,6 +70,8 @@ fn read_contents(section: Section, other_keywords: [Str], edit spellings: Spelli
       others = other_keywords.map(keyword => ", or a {keyword} line").join("")
       fail line.mistake("expected a count and a part, as in \"2 x Bearing\"{others}")
     }
+
+    spellings.listed_keys.add(unicode.name_key(name))
 
     // A shelf can run out of something that's still on its list.
     listed = read_number(line, line.keyword, if section.kind is :shelf { 0 } else { 1 })
@@ -215,7 +218,8 @@ pub fn parse(text: Str) -> Station {
   title = only_line(sections.map(section => section.heading), "station")
 
   var spellings = Spellings {}
-  assemblies = read_assemblies(sections.filter(each => each.kind is :assembly), edit spellings)
+  assembly_sections = sections.filter(each => each.kind is :assembly)
+  assemblies = read_assemblies(assembly_sections, edit spellings)
 
   holder_sections = sections.filter(each => each.kind is :machine | :shelf)
   refuse_repeated_names(holder_sections)
@@ -225,7 +229,18 @@ pub fn parse(text: Str) -> Station {
     .filter(each => each.kind is :substitute)
     .flat_map(section => read_substitutions(section, assemblies, edit spellings))
 
-  var station = Station { name: title?.rest, holders, services: [], substitutions }
+  unlisted_assemblies = assembly_sections
+    .map(section => section.heading.rest)
+    .filter(name => not spellings.listed_keys.has(unicode.name_key(name)))
+
+  var station = Station {
+    name: title?.rest,
+    holders,
+    services: [],
+    substitutions,
+    unlisted_assemblies,
+  }
+
   var services = read_services(sections.filter(each => each.kind is :service))
   for at, section in holder_sections {
     read_supplies(section, HolderId.at(station.holders, at), edit services)

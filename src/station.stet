@@ -8,6 +8,8 @@ pub data Station {
   holders: List<Holder>,
   services: List<Service>,
   substitutions: List<Substitution>,
+  // No machine, shelf or other assembly lists these.
+  unlisted_assemblies: List<Text>,
 }
 
 pub type HolderId = index of Station.holders

@@ -37,6 +37,16 @@ fn unmatched_parts(station: Station) -> List<Text> {
     + missing.map(part => "\"{part}\" is a substitute, but no shelf or machine has one")
 }
 
+// A misspelled assembly is taken for a plain part, which leaves the real one's parts off the card.
+fn unlisted_assemblies(station: Station) -> List<Text> {
+  station.unlisted_assemblies.map(
+    name => "\"{name}\" is an assembly, but no machine, shelf or assembly lists it"
+  )
+}
+
 pub fn find(station: Station) -> List<Text> {
-  short_services(station) + empty_cards(station) + unmatched_parts(station)
+  short_services(station)
+    + empty_cards(station)
+    + unlisted_assemblies(station)
+    + unmatched_parts(station)
 }
