@@ -109,7 +109,7 @@ test "whatever fails, each saved file is whole, and all are new if the run succe
   })
 }
 
-test "two runs that save in one folder at once leave each file whole" with scenarios {
+test "two runs that save in one folder at once leave one edition" with scenarios {
   with_tool(() => {
     restocked = restock()
     simulate(only: [], () => {
@@ -117,9 +117,7 @@ test "two runs that save in one folder at once leave each file whole" with scena
       expect outcomes.all(outcome => outcome == CommandResult {})
     })
 
-    for at, saved in read_papers("papers") {
-      expect saved == restocked[at] or saved == example_papers[at]
-    }
+    expect read_papers("papers") == restocked or read_papers("papers") == example_papers
   })
 }
 
