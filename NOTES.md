@@ -47,4 +47,5 @@
 - Pages are wrapped at 78 columns, with a form feed between them. Each has an edition, which is a
   checksum of the station file, so that papers from different versions of it can be told apart.
 - `--out` replaces its three files one at a time, each whole, and never overwrites the station file.
-  With no donors, tags.txt is empty.
+  With no donors, tags.txt is empty. A run waits for any other that's saving in the same folder,
+  unless the disk has no locks.

@@ -111,8 +111,8 @@ Only tested:
 - **Which assembly a part is said to be in,** and that assemblies are only refused as a loop if
   they make one, on generated assemblies.
 - **Saving.** In simulated crashes, power cuts and disk faults, each file is left old or new, and
-  never in part, and all three are new after an exit code of 0. Two runs at once leave each file
-  whole, but may leave a mix of editions.
+  never in part, and all three are new after an exit code of 0. A run that fails or is killed
+  may leave a mix of editions. Two runs at once leave one edition, if the disk has locks.
 - **The other refusals, the warnings and not overwriting the station file,** by examples.
 - **Size.** A station of 1,000 machines with 100 parts each takes two to three seconds.
 

@@ -49,6 +49,9 @@ fn save_papers(papers: Paperwork, folder: Path, station_file: Path) -> u8 {
 
     io.make_folders(folder)
 
+    // Runs take turns if the disk has locks, or one's cards could end up beside another's tags.
+    _lock: io.Lock? = io.lock("{folder}/") catch io.Error { reason: :unsupported, .. } { none }
+
     // Even an empty document is saved, or an earlier run's tags would be left beside the new cards.
     for document in Document.all {
       io.save("{folder}/{document.file_name}", page.join(document.pages(papers)))

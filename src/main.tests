@@ -121,6 +121,14 @@ test "two runs that save in one folder at once leave one edition" with scenarios
   })
 }
 
+test "a disk that has no locks can still be saved to" with scenarios {
+  with_tool(() => {
+    scenarios.main_host().edit_disk(disk => { disk.has_flock = false })
+    expect run_command("station.txt --out papers") == CommandResult {}
+    expect read_papers("papers") == example_papers
+  })
+}
+
 test "a folder that can't be made exits with 3" with scenarios {
   with_tool(() => {
     outcome = run_command("station.txt --out bad.txt")
