@@ -86,7 +86,8 @@ Proved of the counts, for any assemblies and parts lists that are accepted:
 
 Proved of the cards, as they're worked out for any station:
 
-- Just the vital machines get cards, one each, and a card has every part of its machine.
+- Just the vital machines get cards, one each, and a card has every part of its machine, and no
+  other.
 - A donor is never offered if a vital service that it supplies would be short without it and the
   broken machine. Stopping an offered donor never makes a vital service short, or shorter than it
   was, either during the repair or after it.

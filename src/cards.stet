@@ -88,14 +88,15 @@ spec fn is_cheapest_first(entry: Entry) -> Bool {
   }
 }
 
-// The card has every part of its machine, each with just the usable sources, in order.
+// The card has just the parts of its machine, each with just the usable sources, in order.
 spec fn is_right(station: Station, card: Card) -> Bool {
   Int(card.machine) < station.holders.size
     and every part, _ in station.holders[card.machine].parts {
       any entry in card.entries { entry.part == part }
     }
     and every entry in card.entries {
-      has_only_usable_sources(station, card.machine, entry)
+      station.holders[card.machine].parts.has(entry.part)
+        and has_only_usable_sources(station, card.machine, entry)
         and has_every_usable_source(station, card.machine, entry)
         and is_cheapest_first(entry)
         and withholds_just_the_needed(station, card.machine, entry)
