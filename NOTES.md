@@ -12,6 +12,20 @@
   that a vital machine can't run without, such as its fuel feed, has to be listed as vital itself.
 - **What is a borrowing's cost?** The spec gives no measure. Here the technician puts a number on
   each ordinary service, and using up a vital service's reserve is dearer than any such number.
+- **Is one spare a fallback for four fitted parts?** Here it is, and the card gives both counts. The
+  alternative is to list the part as having no fallback until its sources can replace them all.
+- **Can two parts' names differ only in case?** Here they can't, so a shelf's `Resistor 1 MΩ` is
+  offered for `Resistor 1 mΩ`, with no warning. The alternative is to warn of every second spelling.
+- **Should a `#` that stands alone always start a comment?** Here it does, so `Screw # 10` and
+  `Screw # 8` are both `Screw`, and one is offered for the other. The alternative is to allow
+  comments only on lines of their own.
+- **Should parts be declared?** Here they aren't, so `1 x Moter` is a plain part. If something else
+  lists the real `Motor`, there's no warning. A vital machine then shows Moter as having no
+  fallback, and a donor's motor parts aren't offered. A list of all parts would catch every such
+  slip, but would be more to keep up.
+- **Must the three files change together?** Here a full disk or a kill between them leaves a mix,
+  which the editions on the pages show and another run mends. The alternatives are one file for all
+  three, or a new folder for each edition.
 
 ## Rules that must always hold
 
@@ -25,8 +39,6 @@
 
 ## Other rules
 
-- One usable spare counts as a fallback, even if the machine has more of that part. The card gives
-  both counts.
 - Cards list parts, and not assemblies. A source names the assembly that directly holds the part. So
   only parts can be substituted, and a unit that's swapped whole should be listed as a part.
 - A card relies on every source that it lists, at any rank. A shared spare is marked however many
@@ -44,8 +56,9 @@
   aren't interpreted, so `needs 2 thousand L` is a need of 2, and its supplies count thousands too.
 - Lines end with LF or CR LF. Any other line break between two words is refused, even in a comment.
 - A part that's listed twice under one heading adds up. Only a shelf may list 0 of something.
-- Pages are wrapped at 78 columns, with a form feed between them. Each has an edition, which is a
-  checksum of the station file, so that papers from different versions of it can be told apart.
+- Pages are wrapped at 78 columns, though a longer word isn't cut, and have a form feed between
+  them. Each has an edition, which is a checksum of the station file, so that papers from different
+  versions of it can be told apart.
 - `--out` replaces its three files one at a time, each whole, and never overwrites the station file.
   With no donors, tags.txt is empty. A run waits for any other that's saving in the same folder,
   unless the disk has no locks.

@@ -61,7 +61,8 @@ hyphen in pasted text, are dropped. A comment starts at a `#` that begins a line
 `Screw #10` is a name, while `Screw # 10` is just `Screw`.
 
 A card assumes that only its own machine is down. If another is out of action, remove that one's
-`supplies` lines and run the command again.
+`supplies` lines and run the command again. It then has no card and costs nothing to borrow from, so
+also remove any of its parts that are broken or have been taken.
 
 ## How sources are ranked
 
@@ -109,12 +110,16 @@ Only tested:
   the "Cost:" lines, the reasons under "Do not take from", the tags' checklists, the order of
   sources that tie, and that nothing is listed twice. Those stations have five machines, two
   shelves, four services, three parts and three levels of assemblies.
+- **Slips in the file.** On generated files, a need with a second number in it is refused, an odd
+  line break never joins two lines, invisible characters change nothing, and an assembly that
+  nothing lists gets a warning.
 - **Which assembly a part is said to be in,** and that assemblies are only refused as a loop if
   they make one, on generated assemblies.
 - **Saving.** In simulated crashes, power cuts and disk faults, each file is left old or new, and
   never in part, and all three are new after an exit code of 0. A run that fails or is killed
   may leave a mix of editions. Two runs at once leave one edition, if the disk has locks.
-- **The other refusals, the warnings and not overwriting the station file,** by examples.
-- **Size.** A station of 1,000 machines with 100 parts each takes two to three seconds.
+- **The other refusals and warnings, and not overwriting the station file,** by examples.
+- **Size.** A station of 1,000 machines, with 100 parts each out of 5,000 kinds, takes two to three
+  seconds. Every source is listed, so the papers are far longer if most machines share their parts.
 
 Checked on every run: a count that doesn't fit in 64 bits is refused.
