@@ -148,3 +148,89 @@ test "a warning doesn't stop the papers, but having no vital machine does" with 
       == CommandResult { exit_code: 1, stderr: "empty.txt: no machine supplies a vital service\n" }
   })
 }
+
+const generator: Str =
+  "service Power\n  vital\n  needs 60 kW\nmachine Generator\n  supplies 80 to Power\n"
+
+test "a number after a lone # is refused, and no papers are printed or saved" with scenarios {
+  with_tool(() => {
+    (line, lists) = each(
+      (6, "  1 x Oil filter part # LF3000\nshelf Store\n  6 x Oil filter part # LF9009\n"),
+      (8, "  4 x Screw #10\nshelf Store\n  location Container # 4\n  6 x Screw #10\n"),
+      (
+        9,
+        "  4 x Screw #8\nshelf Store\n  6 x Screw #10\n"
+          + "substitute Screw    # 10 fits too\n  replaces Screw #8\n",
+      ),
+    )
+    write_file("station.txt", generator + lists)
+    expect run_command(each("station.txt", "station.txt --out old")) == CommandResult {
+      exit_code: 1,
+      stderr: "station.txt:{line}: this # could start a number or a comment: join the # to the "
+        + "number, as in \"Screw #10\", or start the comment with a word that has no digit\n",
+    }
+
+    expect read_papers("old") == [none, "old tags", none]
+  })
+}
+
+fn banner(title: Str, edition: Str) -> Text {
+  "{"=".repeat(78)}\n{title}\nEdition {edition}\n{"=".repeat(78)}\n"
+}
+
+// Returns what's printed for a station whose one machine is a generator.
+fn generator_papers(name: Str, edition: Str, entries: Str, no_fallback: Str) -> Text {
+  banner("REPAIR CARD: {name}", edition)
+    + "Without this machine, Power has 0 kW and needs 60.\n"
+    + "Use the first source that still has the part. Borrow from only one machine,\n"
+    + "and read its tag first: this card assumes that all the others are running.\n"
+    + "\n{entries}\n\u{c}\n{banner("PARTS WITH NO FALLBACK", edition)}{no_fallback}\n"
+}
+
+const some_lack_sources: Str =
+  "No shelf has these parts or a substitute, and no machine can spare one.\n\n"
+
+test "a # that's joined to its number, or that plainly starts a comment, is accepted"
+    with scenarios {
+  with_tool(() => {
+    write_file(
+      "station.txt",
+      """
+        # 2027 winter list
+        service Power   # for all 3 huts
+          vital   # 24 hours a day
+          needs 60 kW   # 20 for each hut
+        service Laundry
+          needs 1
+          costs 3   # 2 last year
+        machine Generator #1
+          supplies 80 to Power #
+          1 x Oil filter part #LF3000
+          # 4 were fitted in March
+          4 x Screw #10   # not # 8
+          1 x Drill # F
+        shelf Store
+          location Container #4
+          6 x Oil filter part #LF9009
+          6 x Screw #10
+
+        """,
+    )
+    entries = """
+      Drill - fitted: 1
+        NO FALLBACK
+
+      Oil filter part #LF3000 - fitted: 1
+        NO FALLBACK
+
+      Screw #10 - fitted: 4
+        1. Shelf: Store (Container #4) has 6
+      """
+    lacking = "Generator #1\n  Drill - fitted: 1\n  Oil filter part #LF3000 - fitted: 1"
+    expect run_command("station.txt") == CommandResult {
+      stdout: generator_papers("Generator #1", "dce275d1", entries, some_lack_sources + lacking),
+      stderr: "station.txt: warning: \"Oil filter part #LF9009\" is on a shelf, "
+        + "but fits no machine\n",
+    }
+  })
+}
