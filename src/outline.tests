@@ -54,3 +54,60 @@ test "a page break or another line end does no harm after a line's last word" {
   expect parse("machine Pump{each(line_ends)}\n  2 x Seal")[0].body[0].rest == "x Seal"
   expect parse("machine Pump\n\u{c}\n  2 x Seal")[0].body[0].rest == "x Seal"
 }
+
+// There's a row for each kind of line, and whether it names something.
+const commented_rows: [(Str, Bool)] = [
+  ("station Ridge", true),
+  ("service Heat", true),
+  ("  vital", false),
+  ("  needs 60 kW", false),
+  ("service costs", true),
+  ("  costs 3", false),
+  ("machine Boiler #1", true),
+  ("  location Hut", true),
+  ("  supplies 1 to Heat", true),
+  ("  2 x vital Seal", true),
+  ("", false),
+  ("  ", false),
+  ("assembly Motor", true),
+  ("shelf Store", true),
+  ("substitute Screw", true),
+  ("  replaces Nail", true),
+]
+
+// Each word is given with whether it has a digit from 0 to 9.
+const comment_words: [(Str, Bool)] = [
+  ("0", true),
+  ("9", true),
+  ("LF3000", true),
+  ("4b", true),
+  ("A-1/x", true),
+  ("#10", true),
+  ("Ø8", true),
+  ("F", false),
+  ("#", false),
+  ("m³", false),
+  ("/:", false),
+]
+
+const gaps: [Str] = [" ", "\t", "   ", "\u{a0}", " \u{200b} "]
+
+test "a comment changes nothing, but is refused if it could be a name's number" (
+  picks: List<(u8, u8)>,
+) {
+  words = picks.map(((word, _)) => comment_words[Int(word) % comment_words.size])
+  spaces = picks.map(((_, gap)) => gaps[Int(gap) % gaps.size])
+  var comment = (spaces.last() else " ") + "#"
+  for at, (word, _) in words { comment.add(spaces[at] + word) }
+
+  plain = commented_rows.map(((row, _)) => copy row)
+  for at, (_, names_something) in commented_rows {
+    var commented = copy plain
+    commented[at].add(comment)
+    if names_something and words.first() is some((_, true)) {
+      expect parse(commented.join("\n")) fails Mistake { line, .. } and line == at + 1
+    } else {
+      expect parse(commented.join("\n")) == parse(plain.join("\n"))
+    }
+  }
+}
