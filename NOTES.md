@@ -16,9 +16,6 @@
   alternative is to list the part as having no fallback until its sources can replace them all.
 - **Can two parts' names differ only in case?** Here they can't, so a shelf's `Resistor 1 MΩ` is
   offered for `Resistor 1 mΩ`, with no warning. The alternative is to warn of every second spelling.
-- **Should a `#` that stands alone always start a comment?** Here it does, so `Screw # 10` and
-  `Screw # 8` are both `Screw`, and one is offered for the other. The alternative is to allow
-  comments only on lines of their own.
 - **Should parts be declared?** Here they aren't, so `1 x Moter` is a plain part. If something else
   lists the real `Motor`, there's no warning. A vital machine then shows Moter as having no
   fallback, and a donor's motor parts aren't offered. A list of all parts would catch every such
@@ -36,6 +33,7 @@
 5. A spare that several cards rely on is marked on each of them.
 6. Every vital machine has a card with every one of its parts, and no usable source is left off.
    So a part is listed as having no fallback exactly when it has none.
+7. A number straight after a name and a lone `#` is never dropped without a refusal.
 
 ## Other rules
 

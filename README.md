@@ -57,8 +57,14 @@ its details indented below it, and the headings can come in any order.
 
 Any name that isn't an assembly is a part. Names match whatever their case and however many spaces
 are between their words, but `Belt A42` isn't `Belt A 42`. Invisible characters, such as a soft
-hyphen in pasted text, are dropped. A comment starts at a `#` that begins a line or stands alone, so
-`Screw #10` is a name, while `Screw # 10` is just `Screw`.
+hyphen in pasted text, are dropped.
+
+A comment starts at a `#` that begins a line or stands alone, so `Screw #10` is a name. If a lone
+`#` would start a comment after other words, and the next word has a digit (0 to 9) anywhere in it,
+the file is refused, as for `Screw # 10` or `Oil filter part # LF3000`. Join the `#` to the number,
+or start the comment with a word that has no digit. `vital`, `needs` and `costs` lines name nothing,
+so they can have any comment. Only the next word is looked at, and only for a digit: `Drill # F` is
+still `Drill`, and `Screw # no. 10` is still `Screw`.
 
 A card assumes that only its own machine is down. If another is out of action, remove that one's
 `supplies` lines and run the command again. It then has no card and costs nothing to borrow from, so
@@ -111,8 +117,8 @@ Only tested:
   sources that tie, and that nothing is listed twice. Those stations have five machines, two
   shelves, four services, three parts and three levels of assemblies.
 - **Slips in the file.** On generated files, a need with a second number in it is refused, an odd
-  line break never joins two lines, invisible characters change nothing, and an assembly that
-  nothing lists gets a warning.
+  line break never joins two lines, invisible characters change nothing, a number straight after a
+  name and a lone `#` is refused, and an assembly that nothing lists gets a warning.
 - **Which assembly a part is said to be in,** and that assemblies are only refused as a loop if
   they make one, on generated assemblies.
 - **Saving.** In simulated crashes, power cuts and disk faults, each file is left old or new, and

@@ -13,12 +13,25 @@ pub data Block { heading: Line, body: List<Line> = [] }
 
 pub fn Line.mistake(self, message: Str) -> Mistake { Mistake { line: @number, message } }
 
+// These lines name nothing, so a number in their comments can't be part of a name.
+const nameless_keywords: [Str] = ["vital", "needs", "costs"]
+
 // After the first word, only a `#` that stands alone starts a comment, so that a part can be called
-// "Screw #10".
-fn words_before_comment(text: Str) -> List<Str> {
+// "Screw #10". There's no telling whether "Screw # 10" has a number or a comment, so it's refused.
+fn words_before_comment(text: Str, line_number: Int) -> List<Str> {
   if unicode.trim(text).starts_with("#") { return [] }
   var words = unicode.split_where(text, char => char.is_space()).filter(word => not word.is_empty())
-  if words.find("#") is some(comment) { words.truncate(comment) }
+  comment = words.find("#") else return words
+  could_be_number = words.get(comment + 1) is some(next) and next.bytes.any(byte => byte.is_digit())
+  if could_be_number and not nameless_keywords.has(words[0]) {
+    fail Mistake {
+      line: line_number,
+      message: "this # could start a number or a comment: join the # to the number, "
+        + "as in \"Screw #10\", or start the comment with a word that has no digit",
+    }
+  }
+
+  words.truncate(comment)
   words
 }
 
@@ -46,7 +59,7 @@ pub fn parse(text: Str) -> List<Block> {
       fail Mistake { line: index + 1, message: "this line has a line break that isn't LF or CR LF" }
     }
 
-    words = words_before_comment(source)
+    words = words_before_comment(source, index + 1)
     [keyword, ..] = words else continue
     line = Line { number: index + 1, keyword, rest: words[1..].join(" ") }
     if words.any(word => word.char_list().any(char => char.is_unsafe_to_print())) {
