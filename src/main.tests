@@ -234,3 +234,46 @@ test "a # that's joined to its number, or that plainly starts a comment, is acce
     }
   })
 }
+
+const all_have_sources: Str = "None. Every listed part of every vital machine has a source."
+
+test "two spellings of a part or an assembly get a warning, and the same papers" with scenarios {
+  with_tool(() => {
+    (lists, spellings, papers) = each(
+      (
+        "  1 x Resistor 1 mΩ\nshelf Store\n  3 x Resistor 1 MΩ\n",
+        `"Resistor 1 mΩ" and "Resistor 1 MΩ"`,
+        generator_papers(
+          "Generator",
+          "4fce7461",
+          "Resistor 1 mΩ - fitted: 1\n  1. Shelf: Store has 3",
+          all_have_sources,
+        ),
+      ),
+      (
+        "  1 x Motor\nassembly Motor\n  2 x Bearing 6204\nshelf Store\n  1 x MOTOR\n",
+        `"Motor" and "MOTOR"`,
+        generator_papers(
+          "Generator",
+          "d934124e",
+          "Bearing 6204 - fitted: 2 in Motor\n  1. Shelf: Store has 2 in Motor",
+          all_have_sources,
+        ),
+      ),
+      (
+        "  2 x Belt A42\nshelf Store\n  0 x BELT A42\n",
+        `"Belt A42" and "BELT A42"`,
+        generator_papers(
+          "Generator",
+          "96eb94b4",
+          "Belt A42 - fitted: 2\n  NO FALLBACK",
+          some_lack_sources + "Generator\n  Belt A42 - fitted: 2",
+        ),
+      ),
+    )
+    write_file("station.txt", generator + lists)
+    outcome = run_command("station.txt")
+    expect outcome.exit_code == 0 and outcome.stdout == papers
+    expect outcome.stderr == "station.txt: warning: {spellings} count as the same thing\n"
+  })
+}
