@@ -70,3 +70,82 @@ test "an assembly's parts never go uncounted without a warning" (
 test "an assembly that a shelf has run out of isn't a slip" {
   expect warnings_for("shelf Store\n  0 x Seal kit\nassembly Seal kit\n  2 x Seal").is_empty()
 }
+
+// The last two ways to write the filter differ only in whether the Ö is one character or two.
+table Thing | spellings: [Str] {
+  belt      | ["Belt A42", "BELT A42", "belt a42"]
+  resistor  | ["Resistor 1 mΩ", "Resistor 1 MΩ", "Resistor 1 mω"]
+  filter    | ["ölfilter B", "\u{d6}lfilter B", "O\u{308}lfilter B"]
+  motor     | ["Fan motor", "Fan Motor", "FAN MOTOR"]
+}
+
+type Role = fitted | shelved | run_out | nested | heading | replaced
+type Way = Int where 0 <= it <= 2
+type Gap = Int where 0 <= it <= 3
+
+const gaps: [Str] = [" ", "  \t", "\u{a0}", "\u{ad} \u{200b}"]
+
+data Mention { thing: Thing, role: Role, way: Way, gap: Gap }
+
+fn Mention.spelling(self) -> Text { @thing.spellings[@way] }
+
+// The motor is an assembly, and the rest are parts. `at` keeps the other headings apart.
+fn Mention.block(self, at: Int) -> Text {
+  name = @spelling().replace(" ", gaps[@gap])
+  match @role {
+    :fitted => "machine M{at}\n 1 x {name}\n"
+    :shelved => "shelf S{at}\n 2 x {name}\n"
+    :run_out => "shelf S{at}\n 0 x {name}\n"
+    :nested => "assembly A{at}\n 1 x {name}\n"
+    :heading if @thing is :motor => "assembly {name}\n 1 x Nut\n"
+    :heading => "substitute {name}\n replaces Nut\n"
+    :replaced => "substitute Nut\n replaces {name}\n"
+  }
+}
+
+// These are further spellings of the same names, but none of them names a part or an assembly.
+const other_names: Str = """
+  station bELT A42
+  service BeLT A42
+    costs 1
+    needs 1
+  machine fAN MOTOR
+    location x RESISTOR 1 MΩ
+    supplies 1 to BElT A42
+  shelf ÖLFILTER B
+    location fan motor
+
+  """
+
+test "each name that's written in several ways gets one warning, with them all in the file's order" (
+  drawn: List<Mention>,
+) {
+  // A file is refused if it defines an assembly twice, or substitutes for one.
+  var mentions = List<Mention>()
+  for mention in drawn {
+    is_repeat = mentions.any(each => each.thing == mention.thing and each.role == mention.role)
+    is_refused = mention.role is :replaced or (mention.role is :heading and is_repeat)
+    if mention.thing is not :motor or not is_refused { mentions.push(mention) }
+  }
+
+  var text = copy other_names, things = List<Thing>()
+  for at, mention in mentions {
+    text.add(mention.block(at))
+    things.push_unique(mention.thing)
+  }
+
+  expected = things.filter_map(thing => {
+    var ways = List<Text>()
+    for mention in mentions {
+      if mention.thing == thing { ways.push_unique(mention.spelling()) }
+    }
+
+    match ways {
+      [a, b] => "\"{a}\" and \"{b}\" count as the same thing"
+      [a, b, c] => "\"{a}\", \"{b}\" and \"{c}\" count as the same thing"
+      else => none
+    }
+  })
+
+  expect warnings_for(text).filter(warning => warning.contains("same thing")) == expected
+}
