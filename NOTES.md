@@ -14,8 +14,6 @@
   each ordinary service, and using up a vital service's reserve is dearer than any such number.
 - **Is one spare a fallback for four fitted parts?** Here it is, and the card gives both counts. The
   alternative is to list the part as having no fallback until its sources can replace them all.
-- **Can two parts' names differ only in case?** Here they can't, so a shelf's `Resistor 1 MΩ` is
-  offered for `Resistor 1 mΩ`, with no warning. The alternative is to warn of every second spelling.
 - **Should parts be declared?** Here they aren't, so `1 x Moter` is a plain part. If something else
   lists the real `Motor`, there's no warning. A vital machine then shows Moter as having no
   fallback, and a donor's motor parts aren't offered. A list of all parts would catch every such
@@ -34,6 +32,8 @@
 6. Every vital machine has a card with every one of its parts, and no usable source is left off.
    So a part is listed as having no fallback exactly when it has none.
 7. A number straight after a name and a lone `#` is never dropped without a refusal.
+8. Two spellings are never counted as one part without my being told, spacing and invisible
+   characters aside.
 
 ## Other rules
 
@@ -53,6 +53,8 @@
   are refused. One digit straight after a letter other than x is allowed, as in m3 or CO2. Words
   aren't interpreted, so `needs 2 thousand L` is a need of 2, and its supplies count thousands too.
 - Lines end with LF or CR LF. Any other line break between two words is refused, even in a comment.
+- An accented letter matches whether it's typed as one character or two. Those are two spellings, so
+  they get the warning, though they may look alike in it.
 - A part that's listed twice under one heading adds up. Only a shelf may list 0 of something.
 - Pages are wrapped at 78 columns, though a longer word isn't cut, and have a form feed between
   them. Each has an edition, which is a checksum of the station file, so that papers from different

@@ -59,6 +59,12 @@ Any name that isn't an assembly is a part. Names match whatever their case and h
 are between their words, but `Belt A42` isn't `Belt A 42`. Invisible characters, such as a soft
 hyphen in pasted text, are dropped.
 
+So two parts need names that differ in more than case, such as `1 milliohm` and `1 megohm`. A part
+or an assembly that's written in more than one way, such as `1 mΩ` and `1 MΩ`, gets one warning,
+which quotes each spelling in the order of the file. Every line that names it counts, even with
+`0 x`. Spellings that differ only in their spaces between words, or in invisible characters, are one
+spelling. The names of services, machines and shelves get no such warning.
+
 A comment starts at a `#` that begins a line or stands alone, so `Screw #10` is a name. If a lone
 `#` would start a comment after other words, and the next word has a digit (0 to 9) anywhere in it,
 the file is refused, as for `Screw # 10` or `Oil filter part # LF3000`. Join the `#` to the number,
@@ -118,7 +124,8 @@ Only tested:
   shelves, four services, three parts and three levels of assemblies.
 - **Slips in the file.** On generated files, a need with a second number in it is refused, an odd
   line break never joins two lines, invisible characters change nothing, a number straight after a
-  name and a lone `#` is refused, and an assembly that nothing lists gets a warning.
+  name and a lone `#` is refused, and there's a warning for an assembly that nothing lists and for a
+  part or an assembly that's written in several ways.
 - **Which assembly a part is said to be in,** and that assemblies are only refused as a loop if
   they make one, on generated assemblies.
 - **Saving.** In simulated crashes, power cuts and disk faults, each file is left old or new, and

@@ -53,10 +53,30 @@ fn read_number(line: Line, digits: Str, at_least: Int) -> Int {
 
 // Gives each part and assembly the spelling with which it was first read. `listed_keys` has those
 // that some parts list names, even with a count of 0.
-type Spellings { by_key: Map<Text, Text> = Map(), listed_keys: Set<Text> = Set() }
+type Spellings {
+  by_key: Map<Text, Text> = Map(),
+  listed_keys: Set<Text> = Set(),
+  // Every spelling that was used, with the earliest line that has it.
+  first_lines: Map<Text, Int> = Map(),
+}
 
-fn Spellings.of(edit self, name: Str) -> Text {
+// Sections are read kind by kind, so an earlier line may be read later.
+fn Spellings.record(edit self, name: Str, line: Line) {
+  edit first = @first_lines.get_or_insert(name, line.number)
+  first = min(first, line.number)
+}
+
+fn Spellings.of(edit self, name: Str, line: Line) -> Text {
+  @record(name, line)
   @by_key.get_or_insert(unicode.name_key(name), name)
+}
+
+fn Spellings.merged(self) -> List<List<Text>> {
+  @first_lines.keys()
+    .sorted_by(name => @first_lines[name])
+    .group_by(name => unicode.name_key(name))
+    .values()
+    .filter(group => group.size > 1)
 }
 
 // Reads the lines such as `2 x Bearing`. Every other line has to start with one of
@@ -75,8 +95,13 @@ fn read_contents(section: Section, other_keywords: [Str], edit spellings: Spelli
 
     // A shelf can run out of something that's still on its list.
     listed = read_number(line, line.keyword, if section.kind is :shelf { 0 } else { 1 })
-    count = Count.of(listed) else continue
-    part = spellings.of(name)
+    count = Count.of(listed) else {
+      // Such a line doesn't choose the spelling that's printed.
+      spellings.record(name, line)
+      continue
+    }
+
+    part = spellings.of(name, line)
     contents[part] = count.checked_add(contents.get(part) else 0)
       else fail line.mistake("there are too many of \"{part}\" to count")
   }
@@ -90,7 +115,7 @@ fn read_assemblies(sections: [Section], edit spellings: Spellings) -> Assemblies
   for section in sections {
     // An empty one would vanish from the cards of the machines that hold it.
     if section.body.is_empty() { fail section.heading.mistake("this assembly lists no parts") }
-    name = spellings.of(section.name())
+    name = spellings.of(section.name(), section.heading)
     definitions[name] = read_contents(section, [], edit spellings)
   }
 
@@ -205,7 +230,7 @@ fn read_substitutions(
 
 // Cards list parts and not assemblies, so a substitution of an assembly would never be offered.
 fn read_part(line: Line, assemblies: Assemblies, edit spellings: Spellings) -> Text {
-  part = spellings.of(line.rest)
+  part = spellings.of(line.rest, line)
   if assemblies.has(part) {
     fail line.mistake("\"{part}\" is an assembly, and only parts can be substituted")
   }
@@ -239,6 +264,7 @@ pub fn parse(text: Str) -> Station {
     services: [],
     substitutions,
     unlisted_assemblies,
+    merged_spellings: spellings.merged(),
   }
 
   var services = read_services(sections.filter(each => each.kind is :service))

@@ -173,3 +173,9 @@ test "mistakes in substitutions are refused" {
   expect refusal("assembly Motor\n  1 x Nut\nsubstitute Crank\n  replaces motor")
     == `4: "Motor" is an assembly, and only parts can be substituted`
 }
+
+test "a shelf's 0 x line is a spelling, but not the one that's printed" {
+  station = parse("shelf Store\n  0 x BELT\nmachine Pump\n  1 x Belt")
+  expect station.merged_spellings == [["BELT", "Belt"]]
+  expect station.holders[1].parts.keys() == ["Belt"]
+}

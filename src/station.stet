@@ -10,6 +10,8 @@ pub data Station {
   substitutions: List<Substitution>,
   // No machine, shelf or other assembly lists these.
   unlisted_assemblies: List<Text>,
+  // For each part or assembly that's written in several ways, those ways in the order of the file.
+  merged_spellings: List<List<Text>>,
 }
 
 pub type HolderId = index of Station.holders
