@@ -2,25 +2,7 @@
 
 ## Open questions about the spec
 
-- **Is the broken machine counted as running when a donor is judged?** The spec doesn't say. Here
-  it isn't, since both are stopped while the part is moved, and the repair may not work. So a small
-  generator isn't offered for a large one if power would be short meanwhile, even though the
-  repaired one could carry the load alone. The card names such machines under "Do not take from".
-- **Do substitutions chain?** Here they don't. If A can replace B, and B can replace C, then A is
-  offered for C only if the file says that too.
-- **Can one machine depend on another?** The spec lists no such links, so there are none. A service
-  that a vital machine can't run without, such as its fuel feed, has to be listed as vital itself.
-- **What is a borrowing's cost?** The spec gives no measure. Here the technician puts a number on
-  each ordinary service, and using up a vital service's reserve is dearer than any such number.
-- **Is one spare a fallback for four fitted parts?** Here it is, and the card gives both counts. The
-  alternative is to list the part as having no fallback until its sources can replace them all.
-- **Should parts be declared?** Here they aren't, so `1 x Moter` is a plain part. If something else
-  lists the real `Motor`, there's no warning. A vital machine then shows Moter as having no
-  fallback, and a donor's motor parts aren't offered. A list of all parts would catch every such
-  slip, but would be more to keep up.
-- **Must the three files change together?** Here a full disk or a kill between them leaves a mix,
-  which the editions on the pages show and another run mends. The alternatives are one file for all
-  three, or a new folder for each edition.
+None.
 
 ## Rules that must always hold
 
@@ -37,6 +19,19 @@
 
 ## Other rules
 
+- The broken machine counts as stopped when a donor is judged. So a small generator isn't offered
+  for a large one if power would be short meanwhile, even though the repaired one could carry the
+  load alone. The card names such machines under "Do not take from".
+- Substitutions don't chain. If A can replace B, and B can replace C, then A is offered for C only
+  if the file says that too.
+- Machines don't depend on each other. A service that a vital machine can't run without, such as its
+  fuel feed, has to be listed as vital itself.
+- The technician puts a cost on each ordinary service, and using up a vital service's reserve is
+  dearer than any such number.
+- One spare is a fallback for four fitted parts, and the card gives both counts.
+- Parts aren't declared, so `1 x Moter` is a plain part. If something else lists the real `Motor`,
+  there's no warning. A vital machine then shows Moter as having no fallback, and a donor's motor
+  parts aren't offered.
 - Cards list parts, and not assemblies. A source names the assembly that directly holds the part. So
   only parts can be substituted, and a unit that's swapped whole should be listed as a part.
 - A card relies on every source that it lists, at any rank. A shared spare is marked however many
@@ -60,5 +55,6 @@
   them. Each has an edition, which is a checksum of the station file, so that papers from different
   versions of it can be told apart.
 - `--out` replaces its three files one at a time, each whole, and never overwrites the station file.
-  With no donors, tags.txt is empty. A run waits for any other that's saving in the same folder,
-  unless the disk has no locks.
+  A full disk or a kill between them leaves a mix, which the editions on the pages show and another
+  run mends. With no donors, tags.txt is empty. A run waits for any other that's saving in the same
+  folder, unless the disk has no locks.
