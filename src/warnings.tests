@@ -117,7 +117,7 @@ const other_names: Str = """
 
   """
 
-test "each name that's written in several ways gets one warning, with them all in the file's order" (
+test "a name with several spellings gets one warning, which has them in the file's order" (
   drawn: List<Mention>,
 ) {
   // A file is refused if it defines an assembly twice, or substitutes for one.
