@@ -2,12 +2,18 @@
 
 ## Open questions about the spec
 
-None.
+1. Should a plan stop two machines where one of the same cost would do? Say that two bearings are
+   wanted, and that three machines cost 3 points each. The first two in the station file have one
+   bearing each, and the third has two. The plan stops the first two, since the ticket's tie-breaks
+   make the third the dearest. Preferring the fewest machines at each cost would need a search that
+   can't be promised in seconds for 1,000 machines.
 
 ## Rules that must always hold
 
-1. I'm never told to borrow from a machine if losing it would leave a vital service short.
-2. Shelf stock comes before any borrowing, and a cheaper donor comes before a dearer one.
+1. I'm never told to borrow from a running machine if losing it would leave a vital service short.
+2. Shelf stock comes before any borrowing, and a cheaper donor comes before a dearer one. A plan
+   chooses its donors as a set, and then draws on them in that order, passing over a spare only if
+   the repair couldn't be finished otherwise.
 3. I'm only offered the part itself, or a substitute in the direction that I stated.
 4. A part's count includes every nested assembly.
 5. A spare that several cards rely on is marked on each of them.
@@ -16,6 +22,10 @@ None.
 7. A number straight after a name and a lone `#` is never dropped without a refusal.
 8. Two spellings are never counted as one part without my being told, spacing and invisible
    characters aside.
+9. A plan's donors, all stopped together, never make a vital service short, or shorter than it was.
+10. No spare is taken twice, and a repair gets all its parts or none.
+11. A repair is never called impossible if a safe set of donors could finish it with what the
+    earlier repairs left.
 
 ## Other rules
 
@@ -58,3 +68,15 @@ None.
   A full disk or a kill between them leaves a mix, which the editions on the pages show and another
   run mends. With no donors, tags.txt is empty. A run waits for any other that's saving in the same
   folder, unless the disk has no locks.
+- In a jobs file, a count is at least 1, and a shelf's name is an unknown machine. Too many of a
+  part is reported at the line that takes it over what's fitted. An assembly may be named if the
+  machine has all its parts, even if it doesn't list that assembly.
+- A spelling that only the jobs file uses gets a warning under that file's name, which quotes the
+  station file's spellings first. The plan prints names as the cards do.
+- With `--repair`, the station file gets its usual warnings and refusals before the jobs file is
+  read.
+- In a plan, machines that are already stopped all tie as sources. So the part itself comes before a
+  substitute, and then the station file's order holds.
+- A repair doesn't look ahead, so it may take a spare that a later one can't do without.
+- A repair whose parts are held by more than 16 vital machines is still planned exactly, however
+  long that takes.
