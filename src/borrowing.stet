@@ -39,91 +39,100 @@ spec fn draws_on(service: Service, machine: HolderId) -> Bool {
   any supply in service.supplies { supply.machine == machine }
 }
 
-spec fn from_the_others(service: Service, broken: HolderId, donor: HolderId) -> Int {
+spec fn from_the_others(service: Service, stopped: [HolderId], donor: HolderId) -> Int {
   service.supplies.sum(supply => {
-    if supply.machine == donor or supply.machine == broken { 0 } else { supply.amount }
+    if supply.machine == donor or stopped.has(supply.machine) { 0 } else { supply.amount }
   })
 }
 
 // Says whether every vital service that the donor supplies gets all that it needs from machines
-// other than the donor and the broken one.
-pub spec fn can_be_spared(station: Station, broken: HolderId, donor: HolderId) -> Bool {
+// other than the donor and those that are already stopped.
+pub spec fn can_be_spared(station: Station, stopped: [HolderId], donor: HolderId) -> Bool {
   every service in station.services {
     if service.importance is :vital and draws_on(service, donor) {
-      service.needs <= from_the_others(service, broken, donor)
+      service.needs <= from_the_others(service, stopped, donor)
     }
   }
 }
 
-spec fn points_lost(station: Station, broken: HolderId, donor: HolderId) -> Int {
+spec fn points_lost(station: Station, stopped: [HolderId], donor: HolderId) -> Int {
   station.services.sum(service => {
-    is_short = draws_on(service, donor) and from_the_others(service, broken, donor) < service.needs
+    is_short = draws_on(service, donor) and from_the_others(service, stopped, donor) < service.needs
     if service.importance is :ordinary(cost) and is_short { cost } else { 0 }
   })
 }
 
-spec fn percent_kept(service: Service, broken: HolderId, donor: HolderId) -> Int {
-  from_the_others(service, broken, donor) * 100 / service.needs
+spec fn percent_kept(service: Service, stopped: [HolderId], donor: HolderId) -> Int {
+  from_the_others(service, stopped, donor) * 100 / service.needs
 }
 
 // Says whether this is what the station loses if the donor is stopped too.
-pub spec fn is_donor_cost(station: Station, broken: HolderId, donor: HolderId, cost: Cost) -> Bool {
+pub spec fn is_donor_cost(
+  station: Station,
+  stopped: [HolderId],
+  donor: HolderId,
+  cost: Cost,
+) -> Bool {
   match cost {
     :shelf => false
-    :comfort(points) => points == points_lost(station, broken, donor)
+    :comfort(points) => points == points_lost(station, stopped, donor)
       and every service in station.services {
         not (service.importance is :vital and draws_on(service, donor))
       }
-    :reserve(percent, points) => points == points_lost(station, broken, donor)
+    :reserve(percent, points) => points == points_lost(station, stopped, donor)
       and every service in station.services {
         if service.importance is :vital and draws_on(service, donor) {
-          percent <= percent_kept(service, broken, donor)
+          percent <= percent_kept(service, stopped, donor)
         }
       }
       and any service in station.services {
         service.importance is :vital
           and draws_on(service, donor)
-          and percent == percent_kept(service, broken, donor)
+          and percent == percent_kept(service, stopped, donor)
       }
   }
 }
 
-// The broken machine is left out as well as the donor. Both are stopped while the part is moved,
-// and the repair may not work.
-pub fn supply_left(service: Service, broken: HolderId, donor: HolderId) -> i128 {
-  claim result == from_the_others(service, broken, donor)
+// `stopped` includes the broken machine. It's stopped with the donor while the part is moved, and
+// the repair may not work.
+pub fn supply_left(service: Service, stopped: [HolderId], donor: HolderId) -> i128 {
+  claim result == from_the_others(service, stopped, donor)
 
   service.supplies.sum(supply => {
-    if supply.machine == broken or supply.machine == donor { i128(0) } else { i128(supply.amount) }
+    if stopped.has(supply.machine) or supply.machine == donor {
+      i128(0)
+    } else {
+      i128(supply.amount)
+    }
   })
 }
 
-pub fn is_left_short(service: Service, broken: HolderId, donor: HolderId) -> Bool {
+pub fn is_left_short(service: Service, stopped: [HolderId], donor: HolderId) -> Bool {
   claim result
-    == (draws_on(service, donor) and from_the_others(service, broken, donor) < service.needs)
+    == (draws_on(service, donor) and from_the_others(service, stopped, donor) < service.needs)
 
-  service.is_supplied_by(donor) and supply_left(service, broken, donor) < service.needs
+  service.is_supplied_by(donor) and supply_left(service, stopped, donor) < service.needs
 }
 
-// Returns none if the donor mustn't be stopped to repair the broken machine.
-pub fn borrowing_cost(station: Station, broken: HolderId, donor: HolderId) -> Cost? {
-  claim (result is not none) == can_be_spared(station, broken, donor)
-  claim if result is some(cost) { is_donor_cost(station, broken, donor, cost) }
+// Returns none if the donor mustn't be stopped as well as these machines.
+pub fn borrowing_cost(station: Station, stopped: [HolderId], donor: HolderId) -> Cost? {
+  claim (result is not none) == can_be_spared(station, stopped, donor)
+  claim if result is some(cost) { is_donor_cost(station, stopped, donor, cost) }
 
   if station.services.any(
-    each => each.importance is :vital and is_left_short(each, broken, donor)
+    each => each.importance is :vital and is_left_short(each, stopped, donor)
   ) {
     return none
   }
 
   points = station.services.sum(service => match service.importance {
-    :ordinary(cost) if is_left_short(service, broken, donor) => i128(cost)
+    :ordinary(cost) if is_left_short(service, stopped, donor) => i128(cost)
     else => i128(0)
   })
 
   percents_left = station.services.filter_map(service => {
     if service.importance is :vital and service.is_supplied_by(donor) {
-      supply_left(service, broken, donor) * 100 / service.needs
+      supply_left(service, stopped, donor) * 100 / service.needs
     } else {
       none
     }

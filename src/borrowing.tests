@@ -15,8 +15,8 @@ const services = """
     costs 2
   """
 
-// The first machine is the broken one, and the second is the donor.
-fn cost_among(machines: [[Str]]) -> Cost? {
+// The first machines are the stopped ones, and the next is the donor.
+fn cost_among(machines: [[Str]], stopped: Size = 1) -> Cost? {
   var text = copy services
   for number, supplies in machines {
     text.add("\nmachine M{number}")
@@ -24,7 +24,8 @@ fn cost_among(machines: [[Str]]) -> Cost? {
   }
 
   station = reading.parse(text)
-  borrowing_cost(station, HolderId.at(station.holders, 0), HolderId.at(station.holders, 1))
+  ids = List.filled_by(machines.size, at => HolderId.at(station.holders, at))
+  borrowing_cost(station, ids[..stopped], ids[stopped])
 }
 
 const pump: [Str] = ["1 to Water"]
@@ -38,6 +39,12 @@ test "a donor may leave a vital service exactly what it needs, but no less" {
 test "the broken machine doesn't count as a backup for its donor" {
   expect cost_among([pump, pump]) is none
   expect cost_among([pump, pump, pump]) == :reserve(100, 0)
+}
+
+test "no stopped machine counts as a backup" {
+  expect cost_among([pump, pump, pump], stopped: 2) is none
+  expect cost_among([pump, pump, pump, pump], stopped: 2) == :reserve(100, 0)
+  expect cost_among([pump, ["1 to Sauna"], ["1 to Sauna"]], stopped: 2) == :comfort(2)
 }
 
 test "a shortage that the donor has no part in doesn't rule it out" {

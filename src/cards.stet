@@ -21,13 +21,14 @@ spec fn fits(station: Station, spare: Str, part: Str) -> Bool {
 
 spec fn may_take_from(station: Station, broken: HolderId, holder: HolderId) -> Bool {
   holder != broken
-    and (station.holders[holder].kind is :shelf or borrowing.can_be_spared(station, broken, holder))
+    and (station.holders[holder].kind is :shelf
+      or borrowing.can_be_spared(station, [broken], holder))
 }
 
 spec fn is_real_cost(station: Station, broken: HolderId, holder: HolderId, cost: Cost) -> Bool {
   match station.holders[holder].kind {
     :shelf => cost is :shelf
-    :machine => cost is not :shelf and borrowing.is_donor_cost(station, broken, holder, cost)
+    :machine => cost is not :shelf and borrowing.is_donor_cost(station, [broken], holder, cost)
   }
 }
 
@@ -147,7 +148,7 @@ fn cost_of_taking(station: Station, broken: HolderId, holder: HolderId) -> Cost?
   if holder == broken { return none }
   match station.holders[holder].kind {
     :shelf => :shelf
-    :machine => borrowing.borrowing_cost(station, broken, holder)
+    :machine => borrowing.borrowing_cost(station, [broken], holder)
   }
 }
 
@@ -240,5 +241,7 @@ pub fn make_cards(station: Station) -> List<Card> {
 
 proof fn sparing_does_no_harm(station: Station, broken: HolderId, donor: HolderId) {
   about does_no_harm
-  claim if borrowing.can_be_spared(station, broken, donor) { does_no_harm(station, broken, donor) }
+  claim if borrowing.can_be_spared(station, [broken], donor) {
+    does_no_harm(station, broken, donor)
+  }
 }

@@ -61,17 +61,17 @@ fn supply_and_need(service: Service, supply: i128) -> Text {
 }
 
 fn supply_without(service: Service, machine: HolderId) -> Text {
-  left = borrowing.supply_left(service, machine, machine)
+  left = borrowing.supply_left(service, [], machine)
   "Without this machine, {supply_and_need(service, left)}."
 }
 
 fn Paperwork.cost_in_words(self, broken: HolderId, donor: HolderId) -> Text {
   effects = @station.services.filter_map(service => {
     if not service.is_supplied_by(donor) { return none }
-    left = supply_and_need(service, borrowing.supply_left(service, broken, donor))
+    left = supply_and_need(service, borrowing.supply_left(service, [broken], donor))
     match service.importance {
       :vital => "uses up a vital reserve, after which {left}"
-      :ordinary(cost) if borrowing.is_left_short(service, broken, donor) => {
+      :ordinary(cost) if borrowing.is_left_short(service, [broken], donor) => {
         "{service.name} falls short ({cost.with_noun("point")})"
       }
       :ordinary(_) => none
@@ -107,7 +107,7 @@ fn Paperwork.add_withheld(self, edit page: Page, margin: Str, card: Card, entry:
   machines = entry.withheld.map(donor => {
     short = @station.services.filter_map(service => {
       is_reason =
-        service.importance is :vital and borrowing.is_left_short(service, card.machine, donor)
+        service.importance is :vital and borrowing.is_left_short(service, [card.machine], donor)
       if is_reason { service.name } else { none }
     })
 
