@@ -1,8 +1,8 @@
-// Splits a station file into blocks. Each is a heading at the margin and the lines indented below
-// it.
+// Splits a station file or a jobs file into blocks. Each is a heading at the margin and the lines
+// indented below it.
 import unicode
 
-// Something that's wrong, or looks wrong, on a line of the station file.
+// Something that's wrong, or looks wrong, on a line of the file.
 pub data Mistake { line: Int, message: Text }
 
 // A line without its comment. The keyword is its first word, and `rest` has its other words with

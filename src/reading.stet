@@ -79,22 +79,28 @@ fn Spellings.merged(self) -> List<List<Text>> {
     .filter(group => group.size > 1)
 }
 
-// Reads the lines such as `2 x Bearing`. Every other line has to start with one of
+// Reads a line such as `2 x Bearing`, where the only other lines allowed start with one of
 // `other_keywords`. The x is required, or "6204 bearing" with its count forgotten would be 6,204
 // bearings.
+pub fn read_count_and_name(line: Line, at_least: Int, other_keywords: [Str]) -> (Int, Text) {
+  ("x", some(name)) = line.rest.cut(' ') else {
+    others = other_keywords.map(keyword => ", or a {keyword} line").join("")
+    fail line.mistake("expected a count and a part, as in \"2 x Bearing\"{others}")
+  }
+
+  (read_number(line, line.keyword, at_least), name)
+}
+
+// Reads every line that doesn't start with one of `other_keywords`.
 fn read_contents(section: Section, other_keywords: [Str], edit spellings: Spellings) -> Contents {
   var contents = Contents()
   for line in section.body {
     if other_keywords.has(line.keyword) { continue }
-    ("x", some(name)) = line.rest.cut(' ') else {
-      others = other_keywords.map(keyword => ", or a {keyword} line").join("")
-      fail line.mistake("expected a count and a part, as in \"2 x Bearing\"{others}")
-    }
-
-    spellings.listed_keys.add(unicode.name_key(name))
 
     // A shelf can run out of something that's still on its list.
-    listed = read_number(line, line.keyword, if section.kind is :shelf { 0 } else { 1 })
+    at_least = if section.kind is :shelf { 0 } else { 1 }
+    (listed, name) = read_count_and_name(line, at_least, other_keywords)
+    spellings.listed_keys.add(unicode.name_key(name))
     count = Count.of(listed) else {
       // Such a line doesn't choose the spelling that's printed.
       spellings.record(name, line)
@@ -263,8 +269,10 @@ pub fn parse(text: Str) -> Station {
     holders,
     services: [],
     substitutions,
+    assemblies,
     unlisted_assemblies,
     merged_spellings: spellings.merged(),
+    spellings: spellings.by_key,
   }
 
   var services = read_services(sections.filter(each => each.kind is :service))

@@ -1,6 +1,6 @@
 // What the technician listed, with every assembly already counted out into its parts.
 import unicode
-import ./counting { Count, Holding }
+import ./counting { Assemblies, Count, Holding }
 
 // Each part has one spelling throughout a station, so its name identifies it.
 pub data Station {
@@ -8,6 +8,9 @@ pub data Station {
   holders: List<Holder>,
   services: List<Service>,
   substitutions: List<Substitution>,
+  assemblies: Assemblies,
+  // The one spelling of each part and assembly, by its name key.
+  spellings: Map<Text, Text>,
   // No machine, shelf or other assembly lists these.
   unlisted_assemblies: List<Text>,
   // For each part or assembly that's written in several ways, those ways in the order of the file.
@@ -40,6 +43,8 @@ pub data Substitution { spare: Text, replaces: Text }
 pub fn Holder.part_names(self) -> List<Text> {
   @parts.keys().sorted_by(part => unicode.name_key(part))
 }
+
+pub fn Holder.count(self, part: Str) -> Int { @parts.get(part)?.count else 0 }
 
 pub fn Service.is_supplied_by(self, machine: HolderId) -> Bool {
   @supplies.any(supply => supply.machine == machine)

@@ -45,8 +45,8 @@ fn unlisted_assemblies(station: Station) -> List<Text> {
 }
 
 // Names match whatever their case, but "1 mΩ" and "1 MΩ" may be meant as two parts.
-fn merged_spellings(station: Station) -> List<Text> {
-  station.merged_spellings.map(spellings => {
+pub fn merged_spellings(groups: [List<Text>]) -> List<Text> {
+  groups.map(spellings => {
     var quoted = spellings.map(spelling => "\"{spelling}\"")
     last = quoted.pop() else panic("a merged name has several spellings")
     "{quoted.join(", ")} and {last} count as the same thing"
@@ -56,7 +56,7 @@ fn merged_spellings(station: Station) -> List<Text> {
 pub fn find(station: Station) -> List<Text> {
   short_services(station)
     + empty_cards(station)
-    + merged_spellings(station)
+    + merged_spellings(station.merged_spellings)
     + unlisted_assemblies(station)
     + unmatched_parts(station)
 }
