@@ -144,3 +144,63 @@ pub fn Problem.choose(self) -> (List<Int>, Pool)? {
 
   none
 }
+
+// Looks for the safe set that gives the most of each want. All the wants are searched together, so
+// that each set's safety is only tested once.
+type Survey {
+  vital: [Candidate],
+  reserves: List<i128>,
+  // For each vital machine and each want, what it holds, and what it and all later ones hold.
+  gives: List<List<i128>>,
+  gives_from: List<List<i128>>,
+  wanted: List<Count>,
+  most: List<Int>,
+}
+
+// `totals` has some of the wants, each with what the machines that are stopped so far give it. This
+// tries adding each set of the machines from `start` on.
+fn Survey.explore(edit self, start: Int, take totals: List<(Int, i128)>) {
+  for (want, total) in totals {
+    @most[want] = max(@most[want], Int(min(total, @wanted[want])))
+  }
+
+  for at in start..@vital.size {
+    totals.retain(((want, total)) => {
+      min(total + @gives_from[at][want], @wanted[want]) > @most[want]
+    })
+
+    if totals.is_empty() { return }
+    if not @vital[at].try_stop(edit @reserves) { continue }
+    helped = totals.filter_map(((want, total)) => {
+      if @gives[at][want] > 0 { (want, total + @gives[at][want]) } else { none }
+    })
+
+    @explore(at + 1, helped)
+    @vital[at].restart(edit @reserves)
+  }
+}
+
+// Returns the most of each want, up to its count, that could safely be had if it were the only one.
+pub fn Problem.most_to_be_had(self) -> List<Int> {
+  (vital, stock) = @split()
+  gives = vital.map(candidate => @wants.map(want => candidate.holds(want.spares)))
+  var gives_from = copy gives
+  for at in reverse 1..vital.size {
+    for want in 0..@wants.size { gives_from[at - 1][want] += gives_from[at][want] }
+  }
+
+  var survey = Survey {
+    vital,
+    reserves: @reserves,
+    gives,
+    gives_from,
+    wanted: @wants.map(want => want.count),
+    most: List.filled(@wants.size, 0),
+  }
+
+  survey.explore(
+    0,
+    List.filled_by(@wants.size, at => (at, @wants[at].spares.sum(spare => stock[spare]))),
+  )
+  survey.most
+}

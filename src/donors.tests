@@ -49,3 +49,11 @@ test "many like machines don't all have to be tried" {
   expect chosen([8], 99, List.filled(200, ([1, 0], 1))) == [0, 1, 2, 3, 4, 5, 6, 7]
   expect chosen([8, 1], 99, List.filled(200, ([1, 0], 1))) is none
 }
+
+test "each part's most to be had has a safe set of its own, and stops at the number wanted" {
+  candidates = [([1, 0], 0), ([3, 0], 3), ([2, 0], 2), ([2, 0], 2), ([0, 5], 4), ([9, 9], 5)]
+  expect problem([9, 9], 4, candidates).most_to_be_had() == [5, 5]
+  expect problem([4, 2], 4, candidates).most_to_be_had() == [4, 2]
+  expect problem([9, 9], -1, candidates).most_to_be_had() == [1, 0]
+  expect problem([8, 1], 99, List.filled(200, ([1, 0], 1))).most_to_be_had() == [8, 0]
+}
