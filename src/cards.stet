@@ -132,7 +132,7 @@ spec fn are_costs_for(station: Station, broken: HolderId, costs: [Cost?]) -> Boo
 }
 
 // Returns the part, and then each of its substitutes once.
-fn acceptable_spares(station: Station, part: Str) -> List<Text> {
+pub fn acceptable_spares(station: Station, part: Str) -> List<Text> {
   claim every spare: Text { result.has(spare) == fits(station, spare, part) }
 
   var spares: List<Text> = [part]

@@ -1,0 +1,202 @@
+// Plans each repair in a jobs file: which machines to stop, and where to take every part from.
+import ./borrowing { Cost }
+import ./cards
+import ./counting { Count }
+import ./donors { Candidate, Problem }
+import ./jobs { Job, Jobs }
+import ./pool { Pool, Want }
+import ./station { HolderId, Station }
+
+// `spare` is the part that's wanted, or a substitute for it.
+pub data Taking { part: Text, holder: HolderId, spare: Text, count: Count }
+
+// `to_be_had` is the most that could safely be had, if no other part were wanted.
+pub data Prospect { part: Text, to_be_had: Int }
+
+// The new donors are in the station file's order, and the parts are in the card's.
+pub type Outcome =
+  | finished(donors: List<HolderId>, takings: List<Taking>)
+  | impossible(List<Prospect>)
+
+pub data Repair { machine: HolderId, outcome: Outcome }
+
+// `stopped` has the jobs file's machines and every donor.
+pub data Plan { repairs: List<Repair>, stopped: List<HolderId> }
+
+type Standing = shelf | stopped | donor(Cost)
+
+// A lower rank is drawn on first.
+fn Standing.rank(self) -> (Int, (Int, i128, i128)) {
+  match self {
+    :shelf => (0, (0, 0, 0))
+    :stopped => (1, (0, 0, 0))
+    :donor(cost) => (2, cost.rank())
+  }
+}
+
+// Somewhere that has useful spares left, and how many of each.
+type Source { holder: HolderId, standing: Standing, spares: Map<Int, Count> }
+
+// One repair's parts, each with its want. A spare's number is its position in `spares`.
+type Request { parts: List<Text>, wants: List<Want>, spares: Set<Text> }
+
+fn Request.new(station: Station, machine: HolderId, job: Job) -> Request {
+  parts = station.holders[machine].part_names().filter(part => job.parts.has(part))
+  fitting = parts.map(part => cards.acceptable_spares(station, part))
+  spares = Set.of(fitting.flat_map(names => names))
+  wants = List.filled_by(parts.size, at => Want {
+    count: job.parts[parts[at]],
+    spares: fitting[at].map(name => spares.position(name) else panic("every spare has a number")),
+  })
+
+  Request { parts, wants, spares }
+}
+
+// `taken` counts each spare that the repairs so far have taken from each place.
+type Planner {
+  station: read Station,
+  jobs: read Jobs,
+  stopped: List<HolderId>,
+  taken: Map<(HolderId, Text), Int> = Map(),
+}
+
+fn Planner.left(self, holder: HolderId, spare: Str) -> Int {
+  job = @jobs.get(holder)
+  if job?.kind == :repair { return 0 }
+  failed = job?.parts.get(spare) else 0
+  @station.holders[holder].count(spare) - failed - (@taken.get((holder, spare)) else 0)
+}
+
+// Returns none for a running machine that can't be spared even by itself.
+fn Planner.standing(self, holder: HolderId) -> Standing? {
+  if @station.holders[holder].kind is :shelf { return :shelf }
+  if @stopped.has(holder) { return :stopped }
+  :donor(try borrowing.borrowing_cost(@station, @stopped, holder))
+}
+
+fn Planner.sources(self, request: Request) -> List<Source> {
+  var sources = List<Source>()
+  for id: HolderId, holder in @station.holders {
+    var spares = Map<Int, Count>()
+    for name, _ in holder.parts {
+      spare = request.spares.position(name) else continue
+      if Count.of(@left(id, name)) is some(count) { spares[spare] = count }
+    }
+
+    if not spares.is_empty() and @standing(id) is some(standing) {
+      sources.push(Source { holder: id, standing, spares })
+    }
+  }
+
+  sources
+}
+
+fn Planner.candidate(self, source: Source) -> Candidate {
+  var vital_supplies = List<(Int, Count)>()
+  for at, service in @station.services {
+    if service.importance is not :vital { continue }
+    if service.supplies.first_where(supply => supply.machine == source.holder) is some(supply) {
+      vital_supplies.push((at, supply.amount))
+    }
+  }
+
+  Candidate { spares: source.spares, vital_supplies }
+}
+
+fn Planner.problem(self, request: Request, usable: [Source], running: [Source]) -> Problem {
+  var at_hand = List.filled(request.spares.size, i128(0))
+  for source in usable {
+    for spare, count in source.spares { at_hand[spare] += count }
+  }
+
+  Problem {
+    wants: request.wants,
+    at_hand,
+    reserves: @station.services.map(service => service.supply_without(@stopped) - service.needs),
+    candidates: running.map(source => @candidate(source)),
+  }
+}
+
+// Lists the places and spares to draw one part from, in order. Ties are as on the cards.
+fn Request.offers(self, want: Int, sources: [Source]) -> List<(HolderId, Int)> {
+  var offers = List<(Int, Int)>()
+  for at, source in sources {
+    for spare in @wants[want].spares {
+      if source.spares.has(spare) { offers.push((at, spare)) }
+    }
+  }
+
+  offers.sort_by(((at, spare)) => {
+    (sources[at].standing.rank(), @spares.key_at(spare) != @parts[want], sources[at].holder)
+  })
+
+  offers.map(((at, spare)) => (sources[at].holder, spare))
+}
+
+// `pool` has just the spares of these sources, and keeps back what the later parts need.
+fn Planner.take_parts(
+  edit self,
+  request: Request,
+  sources: [Source],
+  take pool: Pool,
+) -> List<Taking> {
+  var takings = List<Taking>()
+  for at, part in request.parts {
+    pool.release(at)
+
+    // Once the later parts need the rest of a spare, there's no use in asking for it elsewhere.
+    var lacking: Int = request.wants[at].count, kept_back = Set<Int>()
+    for (holder, number) in request.offers(at, sources) {
+      if kept_back.has(number) { continue }
+      spare = request.spares.key_at(number)
+      asked = min(lacking, @left(holder, spare))
+      given = pool.withdraw(number, asked)
+      if given < asked { kept_back.add(number) }
+      count = Count.of(given) else continue
+      @taken.get_or_insert((holder, spare), 0) += count
+      takings.push(Taking { part, holder, spare, count })
+      lacking -= count
+    }
+
+    if lacking > 0 { panic("the chosen donors can finish the repair") }
+  }
+
+  takings
+}
+
+fn Planner.repair(edit self, machine: HolderId, job: Job) -> Outcome {
+  request = Request(@station, machine, job)
+  sources = @sources(request)
+  usable = sources.filter(source => source.standing is not :donor(_))
+
+  // At the same cost, a wanted part comes before only substitutes, and then the file's order holds.
+  running = sources.filter(source => source.standing is :donor(_)).sorted_by(source => {
+    has_part = source.spares.any((spare, _) => job.parts.has(request.spares.key_at(spare)))
+    (source.standing.rank(), not has_part)
+  })
+
+  problem = @problem(request, usable, running)
+  (positions, pool) = problem.choose() else {
+    most = problem.most_to_be_had()
+    return :impossible(List.filled_by(most.size, at => Prospect {
+      part: request.parts[at],
+      to_be_had: most[at],
+    }))
+  }
+
+  chosen = positions.map(at => running[at])
+  machines = chosen.map(source => source.holder).sorted()
+  @stopped.extend(machines)
+  :finished(machines, @take_parts(request, usable + chosen, pool))
+}
+
+pub fn make_plan(station: Station, jobs: Jobs) -> Plan {
+  var planner = Planner { station, jobs, stopped: jobs.keys() }, repairs = List<Repair>()
+  for machine, job in jobs {
+    if job.kind is :repair {
+      repairs.push(Repair { machine, outcome: planner.repair(machine, job) })
+    }
+  }
+
+  Plan { repairs, stopped: planner.stopped }
+}
