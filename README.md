@@ -10,15 +10,19 @@ three plain-text documents to print:
   machines, and what to check before stopping it.
 - [no-fallback.txt](example/no-fallback.txt) lists the parts that have no source at all.
 
+When something does break, it can [plan the repair](#planning-a-repair).
+
 ## Running it
 
     stet build -o tmp/spares
     tmp/spares example/station.txt                    # prints all three
     tmp/spares example/station.txt --out tmp/papers   # saves them in a folder
+    tmp/spares example/station.txt --repair example/jobs.txt   # prints a plan instead
 
-It exits with 1 for a mistake in the station file, 2 for a wrong command line or a file that can't
-be read, and 3 if the output couldn't be written. Likely slips, such as a shelf part that fits no
-machine or an assembly that nothing lists, get a warning on standard error.
+It exits with 1 for a mistake in the station file or the jobs file, 2 for a wrong command line (such
+as `--repair` with `--out`) or a file that can't be read, and 3 if the output couldn't be written.
+Likely slips, such as a shelf part that fits no machine or an assembly that nothing lists, get a
+warning on standard error.
 
 ## The station file
 
@@ -72,10 +76,6 @@ or start the comment with a word that has no digit. `vital`, `needs` and `costs`
 so they can have any comment. Only the next word is looked at, and only for a digit: `Drill # F` is
 still `Drill`, and `Screw # no. 10` is still `Screw`.
 
-A card assumes that only its own machine is down. If another is out of action, remove that one's
-`supplies` lines and run the command again. It then has no card and costs nothing to borrow from, so
-also remove any of its parts that are broken or have been taken.
-
 ## How sources are ranked
 
 1. Shelves.
@@ -85,6 +85,84 @@ also remove any of its parts that are broken or have been taken.
 
 At the same cost, the part itself comes before a substitute. A machine is never offered if a vital
 service that it supplies would be short with both it and the broken machine stopped.
+
+## Planning a repair
+
+A card allows one donor, ignores quantities and assumes that only its own machine is down. For a
+real breakdown, list what's out of action in a jobs file, such as
+[example/jobs.txt](example/jobs.txt):
+
+    repair Melt pump
+      1 x Motor
+      1 x Shaft seal
+
+    repair Generator 1
+      3 x Injector
+
+    down Snow blower
+      1 x Bearing 6204 sealed
+
+`repair` names a vital machine and the parts wanted for it. `down` names any machine that's out of
+action, and its failed parts, if any. An assembly means all its parts, and repeats add up. The file
+is read like the station file, and a part that's spelled differently from there gets the spelling
+warning. It's refused if it has an unknown machine, one named twice, more of a part than is fitted,
+a repair that's empty or isn't of a vital machine, or no repair at all.
+
+`--repair` then prints [this plan](example/plan.txt):
+
+    ==============================================================================
+    REPAIR PLAN
+    Kestrel Ridge, edition 0f12a01c
+    ==============================================================================
+    Out of action: Melt pump, Generator 1, Snow blower
+
+    Repair Melt pump (Tank room)
+      Stop: Washer
+      Bearing 6204 - wanted: 2
+        Shelf: take 1 from Store A (Corridor)
+          Substitute: Bearing 6204 sealed
+        Borrow: take 1 from Snow blower (Garage)
+          Substitute: Bearing 6204 sealed
+      Capacitor - wanted: 1
+        Borrow: take 1 from Washer (Laundry)
+      Shaft seal - wanted: 1
+        Borrow: take 1 from Washer (Laundry)
+
+    Repair Generator 1 (Powerhouse)
+      CANNOT BE FINISHED. Take nothing for it.
+      Injector - wanted: 3, to be had: 0
+
+    With all these machines stopped:
+      Drinking water has 0 L/day and needs 600 - VITAL AND SHORT
+      Power has 80 kW and needs 60
+      Laundry has 0 and needs 1 - short
+      Snow clearing has 0 and needs 1 - short
+
+Repairs are planned one at a time, in the file's order, so put the most urgent first. What one takes
+is gone for the next. Every machine in the file counts as stopped throughout, and so does each donor
+once it's chosen. Failed parts, and machines under `repair`, are never sources.
+
+Shelves, `down` machines and earlier donors may always be used. If they aren't enough, new donors
+are chosen. A set of them is safe if, with all of them stopped too, no vital service that any of
+them supplies is short. Of the safe sets that finish the repair, the plan takes:
+
+1. One with the fewest vital machines.
+2. Among those, the one whose dearest donor is cheapest, then whose next dearest is, and so on.
+   Having no further donor is cheapest of all.
+
+Each donor is costed singly, as on the cards, with the file's machines and earlier repairs' donors
+stopped. At the same cost, one that has a wanted part counts as cheaper than one with only
+substitutes, and then the earlier in the station file does.
+
+The parts are taken in the card's order. Each draws on shelves, then machines that are already
+stopped, and then the new donors by cost, with ties as on the cards. Each source gives as many as it
+can while still letting the repair be finished.
+
+A repair that no safe set can finish takes nothing and stops nothing, and the exit code is still 0.
+"To be had" is the most of that part that could safely be had if no other were wanted.
+
+With 1,000 machines, a repair takes seconds at most, provided that no more than 16 vital ones hold a
+wanted part or its substitute. Beyond that, each further one may double the time.
 
 ## What's proved, and what's tested
 

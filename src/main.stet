@@ -2,19 +2,26 @@ import cli
 import crc
 import io
 import system
+import ./jobs
 import ./outline { Mistake }
 import ./page { Page }
 import ./paperwork { Paperwork }
+import ./plan_page
+import ./planning
 import ./reading
+import ./station { Station }
 import ./warnings
 
-// Writes a station's repair cards, donor tags and list of parts with no fallback.
+// Writes a station's repair cards, donor tags and parts with no fallback, or plans a repair.
 data Options {
   station: cli.File,  // the station file, which README.md describes
   out: cli.File?,     // save cards.txt, tags.txt and no-fallback.txt in DIR, and print nothing
-}
+  repair: cli.File?,  // print a plan for the repairs in JOBS, instead of the papers
+} where out is none or repair is none, "--repair prints its plan, and can't be used with --out"
 
-Options is cli.Cli { station as "STATION", out as "--out DIR" }
+Options is cli.Cli {
+  station as "STATION", out as "--out DIR", repair as "--repair JOBS"
+}
 
 table Document | file_name: Str {
   cards        | "cards.txt"
@@ -30,8 +37,7 @@ fn Document.pages(self, papers: Paperwork) -> List<Page> {
   }
 }
 
-fn print_papers(papers: Paperwork) -> u8 {
-  pages = Document.all.flat_map(document => document.pages(papers))
+fn print_pages(pages: [Page]) -> u8 {
   io.write_stdout(page.join(pages)) catch e {
     return io.report(3, "spares: the output is incomplete: {e}")
   }
@@ -63,25 +69,42 @@ fn save_papers(papers: Paperwork, folder: Path, station_file: Path) -> u8 {
   0
 }
 
+fn report_mistake(file: cli.File, mistake: Mistake) -> u8 {
+  io.report(1, "{file}:{mistake.line}: {system.unquoted_line(mistake.message)}")
+}
+
+fn warn(file: cli.File, messages: [Text]) {
+  for message in messages { Log.line("{file}: warning: {system.unquoted_line(message)}") }
+}
+
+fn print_plan(station: Station, edition: Str, file: cli.File) -> u8 {
+  text = io.read_text(file.path()) catch e { return io.report(2, "spares: {e}") }
+  listed = jobs.parse(text, station) catch e { return report_mistake(file, e) }
+  warn(file, warnings.merged_spellings(listed.merged_spellings))
+  if not listed.jobs.any((_, job) => job.kind is :repair) {
+    return io.report(1, "{file}: no repair is listed")
+  }
+
+  plan = planning.make_plan(station, listed.jobs)
+  print_pages([plan_page.write(station, edition, listed.jobs, plan)])
+}
+
 fn main() -> u8 {
   options = cli.read<Options>("spares") catch e { return cli.report(e) }
   text = io.read_text(options.station.path()) catch e { return io.report(2, "spares: {e}") }
-  station = reading.parse(text) catch Mistake { line, message } {
-    return io.report(1, "{options.station}:{line}: {system.unquoted_line(message)}")
-  }
-
-  for warning in warnings.find(station) {
-    Log.line("{options.station}: warning: {system.unquoted_line(warning)}")
-  }
+  station = reading.parse(text) catch e { return report_mistake(options.station, e) }
+  warn(options.station, warnings.find(station))
 
   // With no cards, the list of parts with no fallback would wrongly say that all is well.
-  papers = Paperwork(station, crc.crc32(0, text).hex(8))
-  if not papers.has_cards() {
+  if not station.has_vital_machine() {
     return io.report(1, "{options.station}: no machine supplies a vital service")
   }
 
+  edition = crc.crc32(0, text).hex(8)
+  if options.repair is some(file) { return print_plan(station, edition, file) }
+  papers = Paperwork(station, edition)
   match options.out {
     some(folder) => save_papers(papers, folder.path(), options.station.path())
-    none => print_papers(papers)
+    none => print_pages(Document.all.flat_map(document => document.pages(papers)))
   }
 }

@@ -6,10 +6,13 @@ const example_station: Str = embed "../example/station.txt"
 const example_cards: Str = embed "../example/cards.txt"
 const example_tags: Str = embed "../example/tags.txt"
 const example_no_fallback: Str = embed "../example/no-fallback.txt"
+const example_jobs: Str = embed "../example/jobs.txt"
+const example_plan: Str = embed "../example/plan.txt"
 
 fn with_tool(scene: fn()) {
   files: [(Str, [u8])] = [
     ("station.txt", example_station),
+    ("jobs.txt", example_jobs),
     ("bad.txt", "machine Pump\n  supplies 1 to Tea\n"),
     ("old/tags.txt", "old tags"),
   ]
@@ -275,5 +278,45 @@ test "two spellings of a part or an assembly get a warning, and the same papers"
     outcome = run_command("station.txt")
     expect outcome.exit_code == 0 and outcome.stdout == papers
     expect outcome.stderr == "station.txt: warning: {spellings} count as the same thing\n"
+  })
+}
+
+test "--repair prints the example's plan instead of the papers" with scenarios {
+  with_tool(() => {
+    expect run_command("station.txt --repair jobs.txt") == CommandResult { stdout: example_plan }
+  })
+}
+
+test "--repair with --out, or with a missing file, exits with 2" with scenarios {
+  with_tool(() => {
+    outcome = run_command("station.txt --repair jobs.txt --out old")
+    expect outcome.exit_code == 2 and outcome.stdout == ""
+    expect outcome.stderr.contains("can't be used with --out")
+    expect read_papers("old") == [none, "old tags", none]
+    expect run_command("station.txt --repair none.txt")
+      == CommandResult { exit_code: 2, stderr: "spares: \"none.txt\": no such file or folder\n" }
+  })
+}
+
+test "a jobs file with a mistake or with no repair is refused" with scenarios {
+  with_tool(() => {
+    (text, stderr) = each(
+      ("down Washer\ndown Dryer\n", "jobs.txt:2: no machine is called \"Dryer\"\n"),
+      ("down Washer\n", "jobs.txt: no repair is listed\n"),
+      ("", "jobs.txt: no repair is listed\n"),
+    )
+    write_file("jobs.txt", text)
+    expect run_command("station.txt --repair jobs.txt") == CommandResult { exit_code: 1, stderr }
+  })
+}
+
+test "a part that the jobs file spells differently gets a warning, and the same plan"
+    with scenarios {
+  with_tool(() => {
+    write_file("jobs.txt", example_jobs.replace("Injector", "INJECTOR"))
+    expect run_command("station.txt --repair jobs.txt") == CommandResult {
+      stdout: example_plan,
+      stderr: "jobs.txt: warning: \"Injector\" and \"INJECTOR\" count as the same thing\n",
+    }
   })
 }

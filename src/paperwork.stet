@@ -20,16 +20,13 @@ pub fn Paperwork.new(station: Station, edition: Str) -> Paperwork {
   Paperwork { station, edition, reliance: Reliance(all_cards), cards: all_cards }
 }
 
-pub fn Paperwork.has_cards(self) -> Bool { not @cards.is_empty() }
-
-fn Paperwork.new_page(self, title: Str) -> Page {
-  Page(
-    title,
-    if @station.name is some(name) { "{name}, edition {@edition}" } else { "Edition {@edition}" },
-  )
+pub fn subtitle(station: Station, edition: Str) -> Text {
+  if station.name is some(name) { "{name}, edition {edition}" } else { "Edition {edition}" }
 }
 
-fn name_and_location(holder: Holder) -> Text {
+fn Paperwork.new_page(self, title: Str) -> Page { Page(title, subtitle(@station, @edition)) }
+
+pub fn name_and_location(holder: Holder) -> Text {
   if holder.location is some(location) { "{holder.name} ({location})" } else { holder.name }
 }
 
@@ -56,12 +53,12 @@ fn with_unit(service: Service, amount: i128) -> Text {
 }
 
 // For example "Power has 80 kW and needs 60".
-fn supply_and_need(service: Service, supply: i128) -> Text {
+pub fn supply_and_need(service: Service, supply: i128) -> Text {
   "{service.name} has {with_unit(service, supply)} and needs {service.needs}"
 }
 
 fn supply_without(service: Service, machine: HolderId) -> Text {
-  left = borrowing.supply_left(service, [], machine)
+  left = service.supply_without([machine])
   "Without this machine, {supply_and_need(service, left)}."
 }
 

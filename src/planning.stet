@@ -13,7 +13,7 @@ pub data Taking { part: Text, holder: HolderId, spare: Text, count: Count }
 // `to_be_had` is the most that could safely be had, if no other part were wanted.
 pub data Prospect { part: Text, to_be_had: Int }
 
-// The new donors are in the station file's order, and the parts are in the card's.
+// The new donors are listed cheapest first, and the parts in the order of the card.
 pub type Outcome =
   | finished(donors: List<HolderId>, takings: List<Taking>)
   | impossible(List<Prospect>)
@@ -185,7 +185,7 @@ fn Planner.repair(edit self, machine: HolderId, job: Job) -> Outcome {
   }
 
   chosen = positions.map(at => running[at])
-  machines = chosen.map(source => source.holder).sorted()
+  machines = chosen.map(source => source.holder)
   @stopped.extend(machines)
   :finished(machines, @take_parts(request, usable + chosen, pool))
 }

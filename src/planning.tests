@@ -52,7 +52,7 @@ test "shelves come first, then stopped machines, and then new donors by cost" {
       1 x Seal
     """
   expect planned(places, "repair Pump\n 7 x Seal\ndown Drill\n 1 x Seal\ndown Sled") == [
-    "stop Washer, stop Scrap, 1 Seal from Store, 1 Packing from Hut, 1 Seal from Drill, "
+    "stop Scrap, stop Washer, 1 Seal from Store, 1 Packing from Hut, 1 Seal from Drill, "
       + "1 Packing from Sled, 1 Packing from Scrap, 2 Seal from Washer",
   ]
 }

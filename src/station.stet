@@ -54,6 +54,10 @@ pub fn Service.supply_without(self, stopped: [HolderId]) -> i128 {
   @supplies.sum(supply => if stopped.has(supply.machine) { i128(0) } else { i128(supply.amount) })
 }
 
+pub fn Station.has_vital_machine(self) -> Bool {
+  @services.any(service => service.importance is :vital and not service.supplies.is_empty())
+}
+
 pub fn Station.is_vital(self, machine: HolderId) -> Bool {
   claim result == any service in @services {
     service.importance is :vital and any supply in service.supplies { supply.machine == machine }
