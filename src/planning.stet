@@ -156,6 +156,7 @@ fn Planner.take_parts(
       @taken.get_or_insert((holder, spare), 0) += count
       takings.push(Taking { part, holder, spare, count })
       lacking -= count
+      if lacking == 0 { break }
     }
 
     if lacking > 0 { panic("the chosen donors can finish the repair") }

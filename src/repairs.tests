@@ -1,4 +1,5 @@
-// Whole repairs that the owner worked out by hand, run through the real main.
+// Whole repairs that were worked out by hand, run through the real main.
+import crc
 import server/scenarios { CommandResult, run_command }
 import ./main
 
@@ -358,4 +359,39 @@ test "more of a part than is fitted is refused, counting those in an assembly" w
   stderr = "jobs.txt:3: this makes 5 of \"Bearing 6204\", but Melt pump has 4\n"
   jobs = "repair Melt pump\n  1 x Motor\n  3 x Bearing 6204"
   expect_result(cape_harrow, jobs, CommandResult { exit_code: 1, stderr })
+}
+
+test "long lines wrap as on the other pages" with scenarios {
+  name = "Pump in the cellar under the old meteorological observatory"
+  station = """
+    service Water
+      vital
+      needs 1
+    machine {name}
+      supplies 1 to Water
+      2 x Seal
+    machine Spare {name}
+      1 x Seal
+    machine Other {name}
+      1 x Seal
+    machine Sled
+    """
+  plan = """
+    Out of action: {name},
+    Sled
+
+    Repair {name}
+      Stop: Spare {name},
+      Other {name}
+      Seal - wanted: 2
+        Borrow: take 1 from Spare Pump in the cellar under the old meteorological
+        observatory
+        Borrow: take 1 from Other Pump in the cellar under the old meteorological
+        observatory
+
+    With all these machines stopped:
+      Water has 0 and needs 1 - VITAL AND SHORT
+    """
+  edition = crc.crc32(0, "{station}\n").hex(8)
+  expect_result(station, "down Sled\nrepair {name}\n 2 x Seal", printed("Edition {edition}", plan))
 }

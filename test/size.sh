@@ -38,3 +38,40 @@ awk 'BEGIN {
 }' > deep.txt
 timed deep
 grep -q '^Nut - fitted: 1152921504606846976 ' deep/cards.txt
+
+# 1,000 machines, of which 16 vital ones hold each of 500 wanted parts, and any 8 of those can be
+# spared. Each part can replace the one before it. The ordinary machines have three parts each.
+awk 'BEGIN {
+  print "service Water\n  vital\n  needs 1\nservice Power\n  vital\n  needs 8"
+  print "machine Pump\n  supplies 1 to Water\n  1000 x Kit\nassembly Kit"
+  for (p = 0; p < 500; p++) print "  1 x P" p
+  for (p = 1; p < 500; p++) print "substitute P" p "\n  replaces P" (p - 1)
+  for (m = 0; m < 16; m++) {
+    print "machine G" m "\n  supplies 1 to Power"
+    for (p = 0; p < 500; p++) print "  " (1 + (p * p + m * m * p + m * 7) % 101 % 9) " x P" p
+  }
+  for (m = 0; m < 983; m++) {
+    print "machine M" m
+    for (p = 0; p < 3; p++) print "  1 x P" ((m * 3 + p) % 500)
+  }
+}' > repair.txt
+
+planned() {
+  printf 'repair Pump\n  %s x Kit\n' "$1" > jobs.txt
+  start=$(date +%s)
+  "$PROGRAM" repair.txt --repair jobs.txt > plan.txt
+  took=$(( $(date +%s) - start ))
+  echo "a repair with $1 of each part took $took s"
+  [ "$took" -le 20 ]
+}
+
+# These vital donors were found by a separate program that tried every set.
+planned 40
+[ "$(grep -o 'G[0-9][0-9]*' plan.txt | sort -u | tr '\n' ' ')" = 'G13 G14 G2 G3 G6 G7 G9 ' ]
+[ "$(awk '$2 == "take" { total += $3 } END { print total }' plan.txt)" = 20000 ]
+[ "$(awk 'length > 78' plan.txt)" = "" ]
+
+# All 16 together would have enough, so the safe sets have to be searched.
+planned 60
+grep -q 'CANNOT BE FINISHED' plan.txt
+[ "$(grep -c 'to be had' plan.txt)" = 500 ]
