@@ -104,7 +104,7 @@ spec fn is_right(station: Station, card: Card) -> Bool {
     }
 }
 
-spec fn shortfall(service: Service, stopped: [HolderId]) -> Int {
+pub spec fn shortfall(service: Service, stopped: [HolderId]) -> Int {
   running =
     service.supplies.sum(supply => if stopped.has(supply.machine) { 0 } else { supply.amount })
   max(service.needs - running, 0)

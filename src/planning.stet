@@ -23,6 +23,32 @@ pub data Repair { machine: HolderId, outcome: Outcome }
 // `stopped` has the jobs file's machines and every donor.
 pub data Plan { repairs: List<Repair>, stopped: List<HolderId> }
 
+spec fn Outcome.stops(self, machine: HolderId) -> Bool {
+  self is :finished(machines, _) and machines.has(machine)
+}
+
+// This is the harm that must never happen, and is written without the rule for a safe set.
+spec fn adds_no_shortfall(station: Station, before: [HolderId], after: [HolderId]) -> Bool {
+  every service in station.services {
+    if service.importance is :vital {
+      cards.shortfall(service, after) == cards.shortfall(service, before)
+    }
+  }
+}
+
+// Says whether every vital service that these donors supply would have enough with them stopped
+// too.
+fn is_safe(station: Station, stopped: [HolderId], chosen: [HolderId]) -> Bool {
+  claim if result { adds_no_shortfall(station, stopped, stopped + chosen) }
+
+  all_stopped = stopped + chosen
+  station.services.all(service => {
+    service.importance is not :vital
+      or not service.supplies.any(supply => chosen.has(supply.machine))
+      or service.supply_without(all_stopped) >= service.needs
+  })
+}
+
 type Standing = shelf | stopped | donor(Cost)
 
 // A lower rank is drawn on first.
@@ -166,6 +192,11 @@ fn Planner.take_parts(
 }
 
 fn Planner.repair(edit self, machine: HolderId, job: Job) -> Outcome {
+  claim adds_no_shortfall(@station, old @stopped, @stopped)
+  claim every id: HolderId {
+    @stopped.has(id) == ((old @stopped).has(id) or result.stops(id))
+  }
+
   request = Request(@station, machine, job)
   sources = @sources(request)
   usable = sources.filter(source => source.standing is not :donor(_))
@@ -187,11 +218,20 @@ fn Planner.repair(edit self, machine: HolderId, job: Job) -> Outcome {
 
   chosen = positions.map(at => running[at])
   machines = chosen.map(source => source.holder)
+
+  // The search isn't proved, so its answer is checked.
+  if not is_safe(@station, @stopped, machines) { panic("the chosen donors are safe") }
   @stopped.extend(machines)
   :finished(machines, @take_parts(request, usable + chosen, pool))
 }
 
 pub fn make_plan(station: Station, jobs: Jobs) -> Plan {
+  claim adds_no_shortfall(station, jobs.keys(), result.stopped)
+  claim every id: HolderId {
+    result.stopped.has(id)
+      == (jobs.has(id) or any repair in result.repairs { repair.outcome.stops(id) })
+  }
+
   var planner = Planner { station, jobs, stopped: jobs.keys() }, repairs = List<Repair>()
   for machine, job in jobs {
     if job.kind is :repair {

@@ -88,3 +88,11 @@ test "an earlier repair's donor counts as stopped when the next is costed" {
   expect planned(places, "repair Pump\n 1 x Seal\nrepair Twin\n 1 x Seal")
     == ["stop A, 1 Seal from A", "stop C, 1 Seal from C"]
 }
+
+test "the check on a set of donors rejects one that leaves a vital service short" {
+  station = reading.parse(pumps + "machine Washer\n supplies 1 to Laundry")
+  [pump, twin, washer] =
+    List.filled_by(3, at => HolderId.at(station.holders, at)) else panic("there are three machines")
+  expect is_safe(station, [], [twin, washer]) and is_safe(station, [pump, twin], [washer])
+  expect not is_safe(station, [pump], [twin]) and not is_safe(station, [], [pump, twin])
+}
