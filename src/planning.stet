@@ -27,6 +27,22 @@ spec fn Outcome.stops(self, machine: HolderId) -> Bool {
   self is :finished(machines, _) and machines.has(machine)
 }
 
+spec fn count_taken(takings: [Taking], holder: HolderId, spare: Str) -> Int {
+  takings.sum(each => if each.holder == holder and each.spare == spare { each.count } else { 0 })
+}
+
+spec fn Outcome.takes(self, holder: HolderId, spare: Str) -> Int {
+  if self is :finished(_, takings) { count_taken(takings, holder, spare) } else { 0 }
+}
+
+// How many of a spare a place has to give, before any repair.
+spec fn usable(station: Station, jobs: Jobs, holder: HolderId, spare: Str) -> Int {
+  if Int(holder) >= station.holders.size { return 0 }
+  listed = station.holders[holder].parts.get(spare)?.count else 0
+  job = jobs.get(holder) else return listed
+  if job.kind is :repair { 0 } else { max(listed - (job.parts.get(spare) else 0), 0) }
+}
+
 // This is the harm that must never happen, and is written without the rule for a safe set.
 spec fn adds_no_shortfall(station: Station, before: [HolderId], after: [HolderId]) -> Bool {
   every service in station.services {
@@ -84,6 +100,18 @@ type Planner {
   jobs: read Jobs,
   stopped: List<HolderId>,
   taken: Map<(HolderId, Text), Int> = Map(),
+}
+
+spec fn Planner.gone(self, holder: HolderId, spare: Str) -> Int {
+  @taken.get((holder, spare)) else 0
+}
+
+spec fn Planner.is_within_stock(self) -> Bool {
+  every holder: HolderId {
+    every spare: Text {
+      0 <= @gone(holder, spare) <= usable(@station, @jobs, holder, spare)
+    }
+  }
 }
 
 fn Planner.left(self, holder: HolderId, spare: Str) -> Int {
@@ -166,6 +194,13 @@ fn Planner.take_parts(
   sources: [Source],
   take pool: Pool,
 ) -> List<Taking> {
+  claim if (old self).is_within_stock() { @is_within_stock() }
+  claim every holder: HolderId {
+    every spare: Text {
+      @gone(holder, spare) == (old self).gone(holder, spare) + count_taken(result, holder, spare)
+    }
+  }
+
   var takings = List<Taking>()
   for at, part in request.parts {
     pool.release(at)
@@ -192,6 +227,13 @@ fn Planner.take_parts(
 }
 
 fn Planner.repair(edit self, machine: HolderId, job: Job) -> Outcome {
+  claim if (old self).is_within_stock() { @is_within_stock() }
+  claim every holder: HolderId {
+    every spare: Text {
+      @gone(holder, spare) == (old self).gone(holder, spare) + result.takes(holder, spare)
+    }
+  }
+
   claim adds_no_shortfall(@station, old @stopped, @stopped)
   claim every id: HolderId {
     @stopped.has(id) == ((old @stopped).has(id) or result.stops(id))
@@ -226,6 +268,14 @@ fn Planner.repair(edit self, machine: HolderId, job: Job) -> Outcome {
 }
 
 pub fn make_plan(station: Station, jobs: Jobs) -> Plan {
+  // No spare is taken twice, and none that has failed or is in a machine under repair.
+  claim every holder: HolderId {
+    every spare: Text {
+      result.repairs.sum(repair => repair.outcome.takes(holder, spare))
+        <= usable(station, jobs, holder, spare)
+    }
+  }
+
   claim adds_no_shortfall(station, jobs.keys(), result.stopped)
   claim every id: HolderId {
     result.stopped.has(id)
@@ -234,6 +284,12 @@ pub fn make_plan(station: Station, jobs: Jobs) -> Plan {
 
   var planner = Planner { station, jobs, stopped: jobs.keys() }, repairs = List<Repair>()
   for machine, job in jobs {
+    invariant every holder: HolderId {
+      every spare: Text {
+        planner.gone(holder, spare) == repairs.sum(repair => repair.outcome.takes(holder, spare))
+      }
+    }
+
     if job.kind is :repair {
       repairs.push(Repair { machine, outcome: planner.repair(machine, job) })
     }

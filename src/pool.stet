@@ -74,6 +74,8 @@ fn Pool.take_any(edit self, spares: [Int], most: Int) -> (Int, Int) {
 
 // Takes out as many of a spare as the wants can do without, up to `most`, and returns how many.
 pub fn Pool.withdraw(edit self, spare: Int, most: Int) -> Int {
+  claim result <= max(most, 0)
+
   var taken = 0
   while taken < most {
     (_, count) = @take_any([spare], most - taken) catch Shortage { .. } { break }
