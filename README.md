@@ -166,8 +166,8 @@ wanted part or its substitute. Beyond that, each further one may double the time
 
 ## What's proved, and what's tested
 
-The proofs start after the station file has been read, and stop before the pages are written. They
-cover runs that finish, and rely on the claims of Stet's standard and graph libraries.
+The proofs start after the files have been read, and stop before the pages are written. They cover
+runs that finish, and rely on the claims of Stet's standard and graph libraries.
 
 Proved of the counts, for any assemblies and parts lists that are accepted:
 
@@ -193,9 +193,25 @@ Proved of the cards, as they're worked out for any station:
 - A spare gets a SHARED mark just when two or more cards list it, and the mark has the number of
   those cards. Putting the mark on the pages is only tested.
 
+Proved of a plan, for any station and jobs:
+
+- No spare is taken twice. All the repairs together take no more from a place than it has, less what
+  has failed, and nothing from a machine that's under repair.
+- Only the part itself, or a substitute in the direction stated, is taken.
+- Parts come only from shelves and from machines that the plan counts as stopped. Those are just the
+  jobs file's machines and the donors.
+- Every repair in the jobs file is answered once, in the file's order. That it's finished whenever it
+  can be is only tested.
+
 Only tested:
 
-- **Reading the file, and all that's printed.** Generated station files are read, and every
+- **A plan's choices, and its page.** That covers which donors are chosen, the order in which parts
+  are taken, the numbers "to be had", and that a repair is never called impossible if a safe set
+  could finish it. Every character is compared with a plain model that tries every set of donors, on
+  generated stations with eight machines, two shelves, four services, four parts and up to three
+  jobs. The jobs file's assemblies, refusals and warnings, and the page's wrapping, are tested by
+  examples.
+- **Reading the station file, and the papers.** Generated station files are read, and every
   character of their cards, tags and no-fallback list is compared with a plain model's. That covers
   the "Cost:" lines, the reasons under "Do not take from", the tags' checklists, the order of
   sources that tie, and that nothing is listed twice. Those stations have five machines, two
@@ -212,5 +228,14 @@ Only tested:
 - **The other refusals and warnings, and not overwriting the station file,** by examples.
 - **Size.** A station of 1,000 machines, with 100 parts each out of 5,000 kinds, takes two to three
   seconds. Every source is listed, so the papers are far longer if most machines share their parts.
+  A repair of 500 kinds of part, among 1,000 machines of which 16 vital ones hold them all, takes
+  under a second.
 
-Checked on every run: a count that doesn't fit in 64 bits is refused.
+Checked on every run:
+
+- A count that doesn't fit in 64 bits is refused.
+- A plan's donors, all stopped together, never make a vital service short, or shorter than it was.
+- A repair gets exactly the parts that it wants, or none.
+
+The checks behind those last two are proved to be enough. If one failed, the program would stop
+without printing a plan.

@@ -14,7 +14,7 @@ pub data Entry {
 
 pub data Card { machine: HolderId, entries: List<Entry> }
 
-spec fn fits(station: Station, spare: Str, part: Str) -> Bool {
+pub spec fn fits(station: Station, spare: Str, part: Str) -> Bool {
   spare == part
     or any stated in station.substitutions { stated.spare == spare and stated.replaces == part }
 }

@@ -5,7 +5,7 @@ import ./counting { Count }
 import ./donors { Candidate, Problem }
 import ./jobs { Job, Jobs }
 import ./pool { Pool, Want }
-import ./station { HolderId, Station }
+import ./station { HolderId, Station, in_card_order }
 
 // `spare` is the part that's wanted, or a substitute for it.
 pub data Taking { part: Text, holder: HolderId, spare: Text, count: Count }
@@ -33,6 +33,32 @@ spec fn count_taken(takings: [Taking], holder: HolderId, spare: Str) -> Int {
 
 spec fn Outcome.takes(self, holder: HolderId, spare: Str) -> Int {
   if self is :finished(_, takings) { count_taken(takings, holder, spare) } else { 0 }
+}
+
+spec fn count_given(takings: [Taking], part: Str) -> Int {
+  takings.sum(each => if each.part == part { each.count } else { 0 })
+}
+
+// Each part gets just the number wanted, of itself or of substitutes in the direction stated.
+spec fn are_all_the_parts(station: Station, job: Job, takings: [Taking]) -> Bool {
+  every part: Text { count_given(takings, part) == (job.parts.get(part) else 0) }
+    and every each in takings { cards.fits(station, each.spare, each.part) }
+}
+
+spec fn Outcome.is_all_or_none(self, station: Station, job: Job) -> Bool {
+  if self is :finished(_, takings) { are_all_the_parts(station, job, takings) }
+}
+
+spec fn is_idle(station: Station, stopped: [HolderId], holder: HolderId) -> Bool {
+  stopped.has(holder)
+    or (Int(holder) < station.holders.size and station.holders[holder].kind is :shelf)
+}
+
+// Nothing is taken out of a machine that's counted as running.
+spec fn Outcome.takes_only_from(self, station: Station, stopped: [HolderId]) -> Bool {
+  if self is :finished(_, takings) {
+    every each in takings { is_idle(station, stopped, each.holder) }
+  }
 }
 
 // How many of a spare a place has to give, before any repair.
@@ -80,10 +106,23 @@ fn Standing.rank(self) -> (Int, (Int, i128, i128)) {
 type Source { holder: HolderId, standing: Standing, spares: Map<Int, Count> }
 
 // One repair's parts, each with its want. A spare's number is its position in `spares`.
-type Request { parts: List<Text>, wants: List<Want>, spares: Set<Text> }
+type Request { job: read Job, parts: List<Text>, wants: List<Want>, spares: Set<Text> }
 
-fn Request.new(station: Station, machine: HolderId, job: Job) -> Request {
-  parts = station.holders[machine].part_names().filter(part => job.parts.has(part))
+spec fn Request.is_right(self, station: Station) -> Bool {
+  @wants.size == @parts.size
+    and @parts.all_distinct(part => part)
+    and every part, _ in @job.parts { @parts.has(part) }
+    and every at in 0..@parts.size {
+      @job.parts.get(@parts[at]) == @wants[at].count and every number in @wants[at].spares {
+        0 <= number < @spares.size and cards.fits(station, @spares.key_at(number), @parts[at])
+      }
+    }
+}
+
+fn Request.new(station: Station, job: Job) -> Request {
+  claim identical(result.job, job) and result.is_right(station)
+
+  parts = in_card_order(job.parts.keys())
   fitting = parts.map(part => cards.acceptable_spares(station, part))
   spares = Set.of(fitting.flat_map(names => names))
   wants = List.filled_by(parts.size, at => Want {
@@ -91,7 +130,7 @@ fn Request.new(station: Station, machine: HolderId, job: Job) -> Request {
     spares: fitting[at].map(name => spares.position(name) else panic("every spare has a number")),
   })
 
-  Request { parts, wants, spares }
+  Request { job, parts, wants, spares }
 }
 
 // `taken` counts each spare that the repairs so far have taken from each place.
@@ -129,6 +168,10 @@ fn Planner.standing(self, holder: HolderId) -> Standing? {
 }
 
 fn Planner.sources(self, request: Request) -> List<Source> {
+  claim every source in result {
+    source.standing is :donor(_) or is_idle(@station, @stopped, source.holder)
+  }
+
   var sources = List<Source>()
   for id: HolderId, holder in @station.holders {
     var spares = Map<Int, Count>()
@@ -157,9 +200,9 @@ fn Planner.candidate(self, source: Source) -> Candidate {
   Candidate { spares: source.spares, vital_supplies }
 }
 
-fn Planner.problem(self, request: Request, usable: [Source], running: [Source]) -> Problem {
+fn Planner.problem(self, request: Request, idle: [Source], running: [Source]) -> Problem {
   var at_hand = List.filled(request.spares.size, i128(0))
-  for source in usable {
+  for source in idle {
     for spare, count in source.spares { at_hand[spare] += count }
   }
 
@@ -173,6 +216,11 @@ fn Planner.problem(self, request: Request, usable: [Source], running: [Source]) 
 
 // Lists the places and spares to draw one part from, in order. Ties are as on the cards.
 fn Request.offers(self, want: Int, sources: [Source]) -> List<(HolderId, Int)> {
+  require 0 <= want < @wants.size
+  claim every offer in result {
+    @wants[want].spares.has(offer.1) and any source in sources { source.holder == offer.0 }
+  }
+
   var offers = List<(Int, Int)>()
   for at, source in sources {
     for spare in @wants[want].spares {
@@ -194,6 +242,12 @@ fn Planner.take_parts(
   sources: [Source],
   take pool: Pool,
 ) -> List<Taking> {
+  proved require request.is_right(@station)
+  claim are_all_the_parts(@station, request.job, result)
+  claim every each in result {
+    any source in sources { source.holder == each.holder }
+  }
+
   claim if (old self).is_within_stock() { @is_within_stock() }
   claim every holder: HolderId {
     every spare: Text {
@@ -203,11 +257,22 @@ fn Planner.take_parts(
 
   var takings = List<Taking>()
   for at, part in request.parts {
+    invariant every each: Text {
+      count_given(takings, each)
+        == if request.parts[..at].has(each) { request.job.parts.get(each) else 0 } else { 0 }
+    }
+
+    spec earlier = takings
     pool.release(at)
 
     // Once the later parts need the rest of a spare, there's no use in asking for it elsewhere.
     var lacking: Int = request.wants[at].count, kept_back = Set<Int>()
     for (holder, number) in request.offers(at, sources) {
+      invariant lacking >= 0 and every each: Text {
+        count_given(takings, each) - count_given(earlier, each)
+          == if each == part { request.wants[at].count - lacking } else { 0 }
+      }
+
       if kept_back.has(number) { continue }
       spare = request.spares.key_at(number)
       asked = min(lacking, @left(holder, spare))
@@ -226,7 +291,9 @@ fn Planner.take_parts(
   takings
 }
 
-fn Planner.repair(edit self, machine: HolderId, job: Job) -> Outcome {
+fn Planner.repair(edit self, job: Job) -> Outcome {
+  claim result.is_all_or_none(@station, job)
+  claim result.takes_only_from(@station, @stopped)
   claim if (old self).is_within_stock() { @is_within_stock() }
   claim every holder: HolderId {
     every spare: Text {
@@ -239,9 +306,9 @@ fn Planner.repair(edit self, machine: HolderId, job: Job) -> Outcome {
     @stopped.has(id) == ((old @stopped).has(id) or result.stops(id))
   }
 
-  request = Request(@station, machine, job)
+  request = Request(@station, job)
   sources = @sources(request)
-  usable = sources.filter(source => source.standing is not :donor(_))
+  idle = sources.filter(source => source.standing is not :donor(_))
 
   // At the same cost, a wanted part comes before only substitutes, and then the file's order holds.
   running = sources.filter(source => source.standing is :donor(_)).sorted_by(source => {
@@ -249,7 +316,7 @@ fn Planner.repair(edit self, machine: HolderId, job: Job) -> Outcome {
     (source.standing.rank(), not has_part)
   })
 
-  problem = @problem(request, usable, running)
+  problem = @problem(request, idle, running)
   (positions, pool) = problem.choose() else {
     most = problem.most_to_be_had()
     return :impossible(List.filled_by(most.size, at => Prospect {
@@ -264,10 +331,18 @@ fn Planner.repair(edit self, machine: HolderId, job: Job) -> Outcome {
   // The search isn't proved, so its answer is checked.
   if not is_safe(@station, @stopped, machines) { panic("the chosen donors are safe") }
   @stopped.extend(machines)
-  :finished(machines, @take_parts(request, usable + chosen, pool))
+  :finished(machines, @take_parts(request, idle + chosen, pool))
 }
 
 pub fn make_plan(station: Station, jobs: Jobs) -> Plan {
+  claim result.repairs.map(repair => repair.machine)
+    == jobs.entry_list().filter(entry => entry.value.kind is :repair).map(entry => entry.key)
+  claim every repair in result.repairs {
+    jobs.get(repair.machine) is some(job)
+      and repair.outcome.is_all_or_none(station, job)
+      and repair.outcome.takes_only_from(station, result.stopped)
+  }
+
   // No spare is taken twice, and none that has failed or is in a machine under repair.
   claim every holder: HolderId {
     every spare: Text {
@@ -291,7 +366,7 @@ pub fn make_plan(station: Station, jobs: Jobs) -> Plan {
     }
 
     if job.kind is :repair {
-      repairs.push(Repair { machine, outcome: planner.repair(machine, job) })
+      repairs.push(Repair { machine, outcome: planner.repair(job) })
     }
   }
 

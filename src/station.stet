@@ -40,9 +40,11 @@ pub data Supply { machine: HolderId, amount: Count }
 // `spare` can be fitted in place of `replaces`. That says nothing about the other direction.
 pub data Substitution { spare: Text, replaces: Text }
 
-pub fn Holder.part_names(self) -> List<Text> {
-  @parts.keys().sorted_by(part => unicode.name_key(part))
+pub fn in_card_order(parts: [Text]) -> List<Text> {
+  parts.sorted_by(part => unicode.name_key(part))
 }
+
+pub fn Holder.part_names(self) -> List<Text> { in_card_order(@parts.keys()) }
 
 pub fn Holder.count(self, part: Str) -> Int { @parts.get(part)?.count else 0 }
 
