@@ -168,10 +168,8 @@ fn make_entry(station: Station, broken: HolderId, costs: [Cost?], part: Str) -> 
       withheld.has(done) == (Int(done) < Int(id) and must_be_withheld(station, broken, done, part))
     }
 
-    spec found_before = sources
     spec withheld_before = withheld
     for at, spare in spares {
-      invariant every source in found_before { is_listed(sources, source.holder, source.spare) }
       invariant every done in spares[..at] {
         if holder.parts.has(done) and costs[Int(id)] is not none { is_listed(sources, id, done) }
       }
