@@ -200,8 +200,8 @@ Proved of a plan, for any station and jobs:
 - Only the part itself, or a substitute in the direction stated, is taken.
 - Parts come only from shelves and from machines that the plan counts as stopped. Those are just the
   jobs file's machines and the donors.
-- Every repair in the jobs file is answered once, in the file's order. That it's finished whenever it
-  can be is only tested.
+- Every repair in the jobs file is answered once, in the file's order. That it's finished whenever
+  it can be is only tested.
 
 Only tested:
 
