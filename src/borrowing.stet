@@ -119,23 +119,24 @@ pub fn borrowing_cost(station: Station, stopped: [HolderId], donor: HolderId) ->
   claim (result is not none) == can_be_spared(station, stopped, donor)
   claim if result is some(cost) { is_donor_cost(station, stopped, donor, cost) }
 
-  if station.services.any(
-    each => each.importance is :vital and is_left_short(each, stopped, donor)
-  ) {
-    return none
-  }
-
-  points = station.services.sum(service => match service.importance {
-    :ordinary(cost) if is_left_short(service, stopped, donor) => i128(cost)
-    else => i128(0)
-  })
-
   percents_left = station.services.filter_map(service => {
     if service.importance is :vital and service.is_supplied_by(donor) {
       supply_left(service, stopped, donor) * 100 / service.needs
     } else {
       none
     }
+  })
+
+  // Rounding down never hides a shortage, or makes one up.
+  prove every service in station.services {
+    (percent_kept(service, stopped, donor) < 100)
+      == (from_the_others(service, stopped, donor) < service.needs)
+  }
+
+  if percents_left.any(percent => percent < 100) { return none }
+  points = station.services.sum(service => match service.importance {
+    :ordinary(cost) if is_left_short(service, stopped, donor) => i128(cost)
+    else => i128(0)
   })
 
   if percents_left.min() is some(tightest) { :reserve(tightest, points) } else { :comfort(points) }
