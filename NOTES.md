@@ -2,11 +2,7 @@
 
 ## Open questions about the spec
 
-1. Should a plan stop two machines where one of the same cost would do? Say that two bearings are
-   wanted, and that three machines cost 3 points each. The first two in the station file have one
-   bearing each, and the third has two. The plan stops the first two, since the ticket's tie-breaks
-   make the third the dearest. Preferring the fewest machines at each cost would need a search that
-   can't be promised in seconds for 1,000 machines.
+None.
 
 ## Rules that must always hold
 
@@ -77,6 +73,9 @@
   read.
 - In a plan, machines that are already stopped all tie as sources. So the part itself comes before a
   substitute, and then the station file's order holds.
+- The tie-breaks are part of a donor's cost, so a plan may stop two machines where one of the same
+  cost would do. If two bearings are wanted, two machines with one each are stopped rather than a
+  later one in the station file that has two.
 - A repair doesn't look ahead, so it may take a spare that a later one can't do without.
 - A repair whose parts are held by more than 16 vital machines is still planned exactly, however
   long that takes.
