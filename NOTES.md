@@ -2,14 +2,21 @@
 
 ## Open questions about the spec
 
-None.
+1. What should `borrow from` do when it can't safely be followed? The ticket doesn't say, so rules
+   1, 9 and 11 below outrank it. The repair is planned as if the line weren't there if stopping the
+   named machine would leave a vital service short, or if only a set of donors without it can safely
+   finish the repair. The plan doesn't say why the machine was passed over. Should it?
+2. Should a named machine that ends up giving nothing still sway the choice of donors? It does,
+   since the ticket has them chosen "with the named machine counted as stopped". So naming one of
+   two washers makes the other dearer, even if the named one then keeps running.
 
 ## Rules that must always hold
 
 1. I'm never told to borrow from a running machine if losing it would leave a vital service short.
-2. Shelf stock comes before any borrowing, and a cheaper donor comes before a dearer one. A plan
-   chooses its donors as a set, and then draws on them in that order, passing over a spare only if
-   the repair couldn't be finished otherwise.
+2. Shelf stock comes before any borrowing, and a cheaper donor comes before a dearer one, except
+   that one I name for a repair comes before every other running machine. A plan chooses its donors
+   as a set, and then draws on them in that order, passing over a spare only if the repair couldn't
+   be finished otherwise.
 3. I'm only offered the part itself, or a substitute in the direction that I stated.
 4. A part's count includes every nested assembly.
 5. A spare that several cards rely on is marked on each of them.
@@ -22,6 +29,7 @@ None.
 10. No spare is taken twice, and a repair gets all its parts or none.
 11. A repair is never called impossible if a safe set of donors could finish it with what the
     earlier repairs left.
+12. A machine that I name with `borrow from` is stopped only if a part is taken from it.
 
 ## Other rules
 
@@ -76,6 +84,9 @@ None.
 - The tie-breaks are part of a donor's cost, so a plan may stop two machines where one of the same
   cost would do. If two bearings are wanted, two machines with one each are stopped rather than a
   later one in the station file that has two.
-- A repair doesn't look ahead, so it may take a spare that a later one can't do without.
+- A repair doesn't look ahead, so it may take a spare that a later one can't do without, or one from
+  the machine that a later one names.
+- `borrow from` is written in lower case, like the other keywords. A repair that has only such a
+  line is reported at its heading, as any empty one is.
 - A repair whose parts are held by more than 16 vital machines is still planned exactly, however
   long that takes.
