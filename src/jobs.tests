@@ -27,7 +27,8 @@ fn jobs_in(text: Str) -> List<Text> {
   station = reading.parse(station_file)
   parse(text, station).jobs.map((machine, job) => {
     parts = job.parts.keys().sorted().map(part => ", {job.parts[part]} {part}")
-    "{job.kind.name} {station.holders[machine].name}{parts.join("")}"
+    donor = job.named_donor.map(id => ", from {station.holders[id].name}") else ""
+    "{job.kind.name} {station.holders[machine].name}{parts.join("")}{donor}"
   })
 }
 
@@ -74,6 +75,55 @@ test "lines are read as in the station file" {
   expect refusal("down Washer\n 1 x Bearing # 6204").starts_with("2: this # could start a number")
   expect refusal("down Washer # 2").starts_with("1: this # could start a number")
   expect jobs_in("\u{feff}down Washer\r\n 1 x Bear\u{ad}ing\r\n") == ["down Washer, 1 Bearing"]
+}
+
+test "a donor can be named anywhere among a repair's parts, and its name matches as usual" {
+  lines = each(
+    " borrow from Washer\n 1 x Seal\n 1 x Bearing",
+    " 1 x Seal\n borrow  from  WASHER # due for an overhaul\n 1 x Bearing",
+    " 1 x Seal\n 1 x Bearing\n borrow from wash\u{ad}er",
+  )
+
+  expect jobs_in("repair Melt pump\n{lines}")
+    == ["repair Melt pump, 1 Bearing, 1 Seal, from Washer"]
+}
+
+const seal_repair: Str = "repair Melt pump\n 1 x Seal\n"
+
+test "mistakes in a borrow from line are refused at that line" {
+  expect refusal("{seal_repair} borrow from Dryer") == `3: no machine is called "Dryer"`
+  expect refusal("{seal_repair} borrow from Store") == `3: no machine is called "Store"`
+  expect refusal("{seal_repair} borrow from Washer\n borrow from Washer")
+    == "4: this repair already has a borrow from line"
+  expect refusal("down Melt pump\n borrow from Washer")
+    == "2: only a repair can have a borrow from line"
+  expect refusal("{seal_repair} {each("borrow", "borrow from", "borrow Washer")}")
+    == `3: expected a line such as "borrow from Washer"`
+  expect refusal("{seal_repair} Borrow from Washer")
+    == `3: expected a count and a part, as in "2 x Bearing", or a borrow from line`
+  expect refusal("{seal_repair} borrow from Washer # 2").starts_with("3: this # could start a")
+}
+
+test "a donor can't be out of action, wherever the file says that it is" {
+  words = "only a running machine can be named here, and"
+  expect refusal("down washer\n{seal_repair} borrow from Washer")
+    == "4: {words} \"Washer\" is listed on line 1"
+  expect refusal("{seal_repair} borrow from Washer\n{each("down", "repair")} WASHER\n 1 x Motor")
+    == "3: {words} \"Washer\" is listed on line 4"
+  expect refusal("{seal_repair} borrow from Melt pump")
+    == "3: {words} \"Melt pump\" is listed on line 1"
+}
+
+test "a repair that only names a donor is still empty" {
+  expect refusal("repair Melt pump\n borrow from Washer") == "1: this repair lists no parts"
+}
+
+test "of a mistake in a part and one in a donor, the earlier is reported" {
+  expect refusal("{seal_repair} 1 x Fuse\n borrow from Dryer").starts_with("3: this makes 1 of")
+  expect refusal("{seal_repair} borrow from Washer\n 1 x Fuse\ndown Washer")
+    .starts_with("3: only a running machine")
+  expect refusal("{seal_repair} borrow from Washer\nmachine Washer")
+    == "4: a line at the margin has to start with repair or down"
 }
 
 fn spellings_in(lines: Str) -> List<List<Text>> {
