@@ -9,7 +9,7 @@ pub data Candidate { spares: Map<Int, Count>, vital_supplies: List<(Int, Count)>
 
 pub data Problem {
   wants: List<Want>,
-  // How many of each spare can be had without stopping anything.
+  // How many of each spare can be had without stopping any candidate.
   at_hand: List<i128>,
   // How much more each service gets than it needs.
   reserves: List<i128>,
@@ -118,6 +118,11 @@ fn Search.extend(edit self, end: Int, more: Int) -> Pool? {
   }
 
   none
+}
+
+pub fn Problem.needs_no_donor(self) -> Bool {
+  _ = Pool(@wants, @at_hand) catch Shortage { .. } { return false }
+  true
 }
 
 // Returns the best safe set of candidates that finishes the repair, cheapest first, and the pool of

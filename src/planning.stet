@@ -13,7 +13,8 @@ pub data Taking { part: Text, holder: HolderId, spare: Text, count: Count }
 // `to_be_had` is the most that could safely be had, if no other part were wanted.
 pub data Prospect { part: Text, to_be_had: Int }
 
-// The new donors are listed cheapest first, and the parts in the order of the card.
+// The new donors are listed with a named one first and then by cost, and the parts in the order of
+// the card.
 pub type Outcome =
   | finished(donors: List<HolderId>, takings: List<Taking>)
   | impossible(List<Prospect>)
@@ -91,14 +92,17 @@ fn is_safe(station: Station, stopped: [HolderId], chosen: [HolderId]) -> Bool {
   })
 }
 
-type Standing = shelf | stopped | donor(Cost)
+type Standing = shelf | stopped | named | donor(Cost)
+
+fn Standing.is_running(self) -> Bool { self is :named | :donor(_) }
 
 // A lower rank is drawn on first.
 fn Standing.rank(self) -> (Int, (Int, i128, i128)) {
   match self {
     :shelf => (0, (0, 0, 0))
     :stopped => (1, (0, 0, 0))
-    :donor(cost) => (2, cost.rank())
+    :named => (2, (0, 0, 0))
+    :donor(cost) => (3, cost.rank())
   }
 }
 
@@ -160,16 +164,18 @@ fn Planner.left(self, holder: HolderId, spare: Str) -> Int {
   @station.holders[holder].count(spare) - failed - (@taken.get((holder, spare)) else 0)
 }
 
-// Returns none for a running machine that can't be spared even by itself.
-fn Planner.standing(self, holder: HolderId) -> Standing? {
+// `stopped` includes any named machine. Returns none for another running machine that can't be
+// spared as well as those.
+fn Planner.standing(self, stopped: [HolderId], holder: HolderId) -> Standing? {
   if @station.holders[holder].kind is :shelf { return :shelf }
   if @stopped.has(holder) { return :stopped }
-  :donor(try borrowing.borrowing_cost(@station, @stopped, holder))
+  if stopped.has(holder) { return :named }
+  :donor(try borrowing.borrowing_cost(@station, stopped, holder))
 }
 
-fn Planner.sources(self, request: Request) -> List<Source> {
+fn Planner.sources(self, request: Request, stopped: [HolderId]) -> List<Source> {
   claim every source in result {
-    source.standing is :donor(_) or is_idle(@station, @stopped, source.holder)
+    source.standing.is_running() or is_idle(@station, @stopped, source.holder)
   }
 
   var sources = List<Source>()
@@ -180,7 +186,7 @@ fn Planner.sources(self, request: Request) -> List<Source> {
       if Count.of(@left(id, name)) is some(count) { spares[spare] = count }
     }
 
-    if not spares.is_empty() and @standing(id) is some(standing) {
+    if not spares.is_empty() and @standing(stopped, id) is some(standing) {
       sources.push(Source { holder: id, standing, spares })
     }
   }
@@ -200,18 +206,49 @@ fn Planner.candidate(self, source: Source) -> Candidate {
   Candidate { spares: source.spares, vital_supplies }
 }
 
-fn Planner.problem(self, request: Request, idle: [Source], running: [Source]) -> Problem {
+// What one repair could draw on. `given` has the sources that needn't be chosen, and `running` the
+// problem's candidates.
+type Options { given: List<Source>, running: List<Source>, problem: Problem }
+
+// `stopped` has the machines that are stopped already, and any named one that's counted with them.
+fn Planner.options(self, request: Request, stopped: [HolderId]) -> Options {
+  sources = @sources(request, stopped)
+  given = sources.filter(source => source.standing is not :donor(_))
+
+  // At the same cost, a wanted part comes before only substitutes, and then the file's order holds.
+  running = sources.filter(source => source.standing is :donor(_)).sorted_by(source => {
+    has_part = source.spares.any((spare, _) => request.job.parts.has(request.spares.key_at(spare)))
+    (source.standing.rank(), not has_part)
+  })
+
   var at_hand = List.filled(request.spares.size, i128(0))
-  for source in idle {
+  for source in given {
     for spare, count in source.spares { at_hand[spare] += count }
   }
 
-  Problem {
+  problem = Problem {
     wants: request.wants,
     at_hand,
-    reserves: @station.services.map(service => service.supply_without(@stopped) - service.needs),
+    reserves: @station.services.map(service => service.supply_without(stopped) - service.needs),
     candidates: running.map(source => @candidate(source)),
   }
+
+  Options { given, running, problem }
+}
+
+// Returns the sources that finish the repair, and the pool of their spares.
+fn Options.choose(self) -> (List<Source>, Pool)? {
+  (positions, pool) = try @problem.choose()
+  (@given + positions.map(at => @running[at]), pool)
+}
+
+// Returns none if the repair is to be planned as if it named no donor. Naming one never leaves a
+// vital service short, or makes a repair impossible.
+fn Planner.choose_with_named(self, request: Request, usual: Options) -> (List<Source>, Pool)? {
+  named = try request.job.named_donor
+  if @stopped.has(named) or usual.problem.needs_no_donor() { return none }
+  if not is_safe(@station, @stopped, [named]) { return none }
+  @options(request, @stopped + [named]).choose()
 }
 
 // Lists the places and spares to draw one part from, in order. Ties are as on the cards.
@@ -307,31 +344,26 @@ fn Planner.repair(edit self, job: Job) -> Outcome {
   }
 
   request = Request(@station, job)
-  sources = @sources(request)
-  idle = sources.filter(source => source.standing is not :donor(_))
-
-  // At the same cost, a wanted part comes before only substitutes, and then the file's order holds.
-  running = sources.filter(source => source.standing is :donor(_)).sorted_by(source => {
-    has_part = source.spares.any((spare, _) => job.parts.has(request.spares.key_at(spare)))
-    (source.standing.rank(), not has_part)
-  })
-
-  problem = @problem(request, idle, running)
-  (positions, pool) = problem.choose() else {
-    most = problem.most_to_be_had()
+  usual = @options(request, @stopped)
+  (sources, pool) = @choose_with_named(request, usual) else usual.choose() else {
+    most = usual.problem.most_to_be_had()
     return :impossible(List.filled_by(most.size, at => Prospect {
       part: request.parts[at],
       to_be_had: most[at],
     }))
   }
 
-  chosen = positions.map(at => running[at])
-  machines = chosen.map(source => source.holder)
+  // A named machine that gives nothing keeps running.
+  takings = @take_parts(request, sources, pool)
+  drawn_on = Set.of(takings.map(each => each.holder))
+  machines = sources
+    .filter(source => source.standing.is_running() and drawn_on.has(source.holder))
+    .map(source => source.holder)
 
   // The search isn't proved, so its answer is checked.
   if not is_safe(@station, @stopped, machines) { panic("the chosen donors are safe") }
   @stopped.extend(machines)
-  :finished(machines, @take_parts(request, idle + chosen, pool))
+  :finished(machines, takings)
 }
 
 pub fn make_plan(station: Station, jobs: Jobs) -> Plan {

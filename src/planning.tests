@@ -89,6 +89,84 @@ test "an earlier repair's donor counts as stopped when the next is costed" {
     == ["stop A, 1 Seal from A", "stop C, 1 Seal from C"]
 }
 
+const washers = """
+  machine Washer 1
+    supplies 1 to Laundry
+    1 x Seal
+  machine Washer 2
+    supplies 1 to Laundry
+    1 x Packing
+  machine Scrap
+    1 x Packing
+
+  """
+
+test "a named donor is drawn on first, and counts as stopped when the others are costed" {
+  expect planned(washers, "repair Pump\n 2 x Seal")
+    == ["stop Washer 1, stop Washer 2, 1 Seal from Washer 1, 1 Packing from Washer 2"]
+  expect planned(washers, "repair Pump\n 2 x Seal\n borrow from Washer 2")
+    == ["stop Washer 2, stop Scrap, 1 Packing from Washer 2, 1 Packing from Scrap"]
+}
+
+test "a named machine that gives nothing sways its own repair's donors, and no later one's" {
+  places = """
+    machine Washer 1
+      supplies 1 to Laundry
+      1 x Seal
+    machine Washer 2
+      supplies 1 to Laundry
+    machine A
+      1 x Seal
+    machine B
+      1 x Seal
+    """
+  expect planned(places, "repair Pump\n 1 x Seal\n borrow from Washer 2\nrepair Twin\n 1 x Seal")
+    == ["stop A, 1 Seal from A", "stop Washer 1, 1 Seal from Washer 1"]
+}
+
+test "naming an earlier repair's donor doesn't move it ahead of other stopped machines" {
+  places = "machine A\n 2 x Seal\n 1 x Packing\nmachine B\n 2 x Seal\n 1 x Packing"
+  expect planned(places, "repair Pump\n 4 x Seal\nrepair Twin\n 1 x Seal\n borrow from B")
+    == ["stop A, stop B, 2 Seal from A, 2 Seal from B", "1 Packing from A"]
+}
+
+// With the washer's seal to be had, the gasket would be given the one packing.
+test "a named machine isn't stopped if the shelves are enough, however they're shared out" {
+  places = """
+    machine Well
+      supplies 1 to Water
+      1 x Gasket
+      1 x Seal
+    machine Washer
+      1 x Seal
+    shelf Hut
+      1 x Packing
+    shelf Store
+      1 x Cork
+    substitute Packing
+      replaces Gasket
+    substitute Cork
+      replaces Gasket
+    """
+  expect planned(places, "repair Well\n 1 x Gasket\n 1 x Seal\n borrow from Washer")
+    == ["1 Cork from Store, 1 Packing from Hut"]
+}
+
+test "a named machine is passed over if a vital service can't spare it" {
+  expect planned("machine A\n 1 x Seal", "repair Pump\n 1 x Seal\n borrow from Twin")
+    == ["stop A, 1 Seal from A"]
+  expect planned("machine A\n 1 x Seal", "repair Pump\n 2 x Seal\n borrow from Twin")
+    == ["only 1 Seal"]
+}
+
+test "a named machine is passed over if only donors without it can safely finish the repair" {
+  third = "machine Third\n supplies 1 to Water\n 1 x Seal"
+  expect planned(third, "repair Pump\n 1 x Seal\n borrow from Third")
+    == ["stop Third, 1 Seal from Third"]
+  expect planned(third, "repair Pump\n 2 x Seal\n borrow from Third")
+    == ["stop Twin, 2 Seal from Twin"]
+}
+
 test "the check on a set of donors rejects one that leaves a vital service short" {
   station = reading.parse(pumps + "machine Washer\n supplies 1 to Laundry")
   [pump, twin, washer] =
