@@ -8,10 +8,11 @@ import ./reading
 
 const parts: [Str] = ["belt", "hose", "nut", "seal"]
 const every_part: [Int] = [0, 1, 2, 3]
+const every_machine: [Int] = [0, 1, 2, 4, 5, 6, 7, 8]
 
 data Utility { name: Text, is_vital: Bool, needs: Int, points: Int }
 data Place { name: Text, is_shelf: Bool, supplies: List<Int>, has: List<Int> }
-data Listing { place: Int, is_repair: Bool, counts: List<Int> }
+data Listing { place: Int, is_repair: Bool, counts: List<Int>, named: Int? = none }
 
 // `replacements` has each spare with a part that it replaces, in the order of the file.
 data World {
@@ -45,7 +46,7 @@ fn World.new(seed: u64) -> World {
   })
 
   var listings = List<Listing>()
-  for at, place in rng.sample([0, 1, 2, 4, 5, 6, 7, 8], rng.between(1, 3)) {
+  for at, place in rng.sample(every_machine, rng.between(1, 3)) {
     is_repair = at == 0 or rng.chance(0.6)
     var counts = places[place].has.map(count => rng.below(count + 1))
     if is_repair {
@@ -60,6 +61,20 @@ fn World.new(seed: u64) -> World {
 
   replacements = List.filled_by(rng.below(7), _ => (rng.below(4), rng.below(4)))
   World { utilities, places, replacements, listings }
+}
+
+// Returns the same world, with most of its repairs naming a machine that isn't out of action.
+fn World.with_named_donors(self, seed: u64) -> World {
+  var rng = random.new(~seed)
+  running = every_machine.filter(place => not @listings.any(each => each.place == place))
+  listings = @listings.map(each => {
+    Listing {
+      ..each,
+      named: if each.is_repair and rng.chance(0.8) { rng.choice(running) } else { none },
+    }
+  })
+
+  World { ..self, listings }
 }
 
 // The last part is listed first, so that a file's order isn't the card's.
@@ -93,7 +108,9 @@ fn World.station_file(self) -> Text {
 fn World.jobs_file(self) -> Text {
   @listings
     .map(each => {
-      "{if each.is_repair { "repair" } else { "down" }} p{each.place}\n{part_lines(each.counts)}"
+      heading = "{if each.is_repair { "repair" } else { "down" }} p{each.place}\n"
+      borrow = each.named.map(place => " borrow from p{place}\n") else ""
+      heading + borrow + part_lines(each.counts)
     })
     .join("")
 }
@@ -168,7 +185,8 @@ fn Day.key(self, donors: [Int], wanted: [Int]) -> (Int, List<List<Int>>) {
 
 fn names(places: [Int]) -> Text { places.sorted().map(place => "p{place}").join(", ") }
 
-fn Day.take_parts(edit self, donors: [Int], wanted: [Int]) -> Text {
+// A named machine has to be counted as stopped already.
+fn Day.take_parts(edit self, named: Int?, donors: [Int], wanted: [Int]) -> Text {
   sources = (@usable() + donors).sorted()
   var text = "", lacking = copy wanted
   for part in every_part.filter(each => wanted[each] > 0) {
@@ -177,7 +195,7 @@ fn Day.take_parts(edit self, donors: [Int], wanted: [Int]) -> Text {
       .flat_map(place => @fitting(part).map(spare => (place, spare)))
       .sorted_by(((place, spare)) => {
         tier: List<Int> = if donors.has(place) { @cost(place) } else { [Int(@stopped.has(place))] }
-        (tier, spare != part)
+        (tier, place == named, spare != part)
       })
 
     for (place, spare) in offers {
@@ -200,12 +218,39 @@ fn Day.take_parts(edit self, donors: [Int], wanted: [Int]) -> Text {
   text
 }
 
-fn Day.repair(edit self, wanted: [Int]) -> Text {
+fn Day.is_safe(self, donors: [Int]) -> Bool {
+  not @vitals_of(donors).any(utility => @is_short(utility, donors))
+}
+
+fn Day.safe_sets(self) -> List<List<Int>> {
   usable = @usable()
-  safe = subsets(@places().filter(place => not usable.has(place)))
-    .filter(set => not @vitals_of(set).any(utility => @is_short(utility, set)))
-  finishing = safe.filter(set => @can_finish(usable + set, wanted))
-  donors = finishing.min_by(set => @key(set, wanted)) else {
+  subsets(@places().filter(place => not usable.has(place))).filter(set => @is_safe(set))
+}
+
+fn Day.best_set(self, sets: [List<Int>], wanted: [Int]) -> List<Int>? {
+  usable = @usable()
+  finishing = sets.filter(set => @can_finish(usable + set, wanted))
+  finishing.min_by(set => @key(set, wanted))
+}
+
+// Returns none if naming this machine changes nothing.
+fn Day.repair_with(edit self, named: Int, wanted: [Int]) -> Text? {
+  if @can_finish(@usable(), wanted) or @stopped.has(named) { return none }
+  others = @safe_sets().filter(set => set.has(named)).map(set => set.filter(at => at != named))
+  var day = Day { ..self, stopped: @stopped + [named] }
+  further = try day.best_set(others, wanted)
+  taken = day.take_parts(named, further, wanted)
+  donors: List<Int> = if day.left[named] == @left[named] { further } else { further + [named] }
+  @left = day.left
+  @stopped.extend(donors)
+  "  Stop: {names(donors)}\n{taken}"
+}
+
+fn Day.repair(edit self, named: Int?, wanted: [Int]) -> Text {
+  if named is some(place) and @repair_with(place, wanted) is some(text) { return text }
+  usable = @usable()
+  safe = @safe_sets()
+  donors = @best_set(safe, wanted) else {
     lines = every_part.filter(part => wanted[part] > 0).map(part => {
       most = safe.map(set => @stock(usable + set, [part])).max() else panic("[] is safe")
       "  {parts[part]} - wanted: {wanted[part]}, to be had: {min(most, wanted[part])}\n"
@@ -214,7 +259,7 @@ fn Day.repair(edit self, wanted: [Int]) -> Text {
     return "  CANNOT BE FINISHED. Take nothing for it.\n{lines.join("")}"
   }
 
-  taken = @take_parts(donors, wanted)
+  taken = @take_parts(none, donors, wanted)
   @stopped.extend(donors)
   if donors.is_empty() { taken } else { "  Stop: {names(donors)}\n{taken}" }
 }
@@ -232,7 +277,7 @@ fn World.plan(self) -> Text {
   text.add("Out of action: {names(day.stopped)}\n")
   for each in @listings {
     if each.is_repair {
-      text.add("\nRepair p{each.place}\n{day.repair(each.counts)}")
+      text.add("\nRepair p{each.place}\n{day.repair(each.named, each.counts)}")
     }
   }
 
@@ -277,4 +322,33 @@ test "it agrees on a fixed run of worlds, which has every sort of plan" {
 
   expect plans.count(plan => plan.count("Stop:") >= 2) >= 50
   expect plans.count(plan => plan.lines().any(line => line.count(", p") >= 3)) >= 50
+}
+
+test "the printed plan agrees with the model when donors are named" (seed: u64) {
+  world = World(seed).with_named_donors(seed)
+  expect world.printed() == world.plan()
+}
+
+// This looks only at the page, and doesn't use the model's plan.
+test "a machine is under Stop only if that repair takes a part from it" (seed: u64) {
+  for repair in World(seed).with_named_donors(seed).printed().split_text("\nRepair ") {
+    for line in repair.lines() {
+      stops = line.strip_prefix("  Stop: ") else continue
+      for name in stops.split_text(", ") { expect repair.contains(" from {name}\n") }
+    }
+  }
+}
+
+test "it agrees on a fixed run of worlds with named donors, where naming often matters" {
+  set_time_limit(120s)
+  var changed = 0
+  for seed in 0..1500 {
+    unnamed = World(u64(seed))
+    world = unnamed.with_named_donors(u64(seed))
+    plan = world.plan()
+    expect world.printed() == plan
+    if plan != unnamed.printed() { changed += 1 }
+  }
+
+  expect changed >= 200
 }
