@@ -62,6 +62,15 @@ spec fn Outcome.takes_only_from(self, station: Station, stopped: [HolderId]) -> 
   }
 }
 
+// No machine is stopped for nothing, even one that was named.
+spec fn Outcome.takes_from_every_donor(self) -> Bool {
+  if self is :finished(machines, takings) {
+    every machine in machines {
+      any each in takings { each.holder == machine }
+    }
+  }
+}
+
 // How many of a spare a place has to give, before any repair.
 spec fn usable(station: Station, jobs: Jobs, holder: HolderId, spare: Str) -> Int {
   if Int(holder) >= station.holders.size { return 0 }
@@ -173,10 +182,14 @@ fn Planner.standing(self, stopped: [HolderId], holder: HolderId) -> Standing? {
   :donor(try borrowing.borrowing_cost(@station, stopped, holder))
 }
 
-fn Planner.sources(self, request: Request, stopped: [HolderId]) -> List<Source> {
-  claim every source in result {
+spec fn Planner.are_idle_unless_running(self, sources: [Source]) -> Bool {
+  every source in sources {
     source.standing.is_running() or is_idle(@station, @stopped, source.holder)
   }
+}
+
+fn Planner.sources(self, request: Request, stopped: [HolderId]) -> List<Source> {
+  claim @are_idle_unless_running(result)
 
   var sources = List<Source>()
   for id: HolderId, holder in @station.holders {
@@ -212,6 +225,8 @@ type Options { given: List<Source>, running: List<Source>, problem: Problem }
 
 // `stopped` has the machines that are stopped already, and any named one that's counted with them.
 fn Planner.options(self, request: Request, stopped: [HolderId]) -> Options {
+  claim @are_idle_unless_running(result.given) and @are_idle_unless_running(result.running)
+
   sources = @sources(request, stopped)
   given = sources.filter(source => source.standing is not :donor(_))
 
@@ -238,6 +253,10 @@ fn Planner.options(self, request: Request, stopped: [HolderId]) -> Options {
 
 // Returns the sources that finish the repair, and the pool of their spares.
 fn Options.choose(self) -> (List<Source>, Pool)? {
+  claim if result is some((sources, _)) {
+    every source in sources { @given.has(source) or @running.has(source) }
+  }
+
   (positions, pool) = try @problem.choose()
   (@given + positions.map(at => @running[at]), pool)
 }
@@ -245,6 +264,8 @@ fn Options.choose(self) -> (List<Source>, Pool)? {
 // Returns none if the repair is to be planned as if it named no donor. Naming one never leaves a
 // vital service short, or makes a repair impossible.
 fn Planner.choose_with_named(self, request: Request, usual: Options) -> (List<Source>, Pool)? {
+  claim if result is some((sources, _)) { @are_idle_unless_running(sources) }
+
   named = try request.job.named_donor
   if @stopped.has(named) or usual.problem.needs_no_donor() { return none }
   if not is_safe(@station, @stopped, [named]) { return none }
@@ -331,6 +352,7 @@ fn Planner.take_parts(
 fn Planner.repair(edit self, job: Job) -> Outcome {
   claim result.is_all_or_none(@station, job)
   claim result.takes_only_from(@station, @stopped)
+  claim result.takes_from_every_donor()
   claim if (old self).is_within_stock() { @is_within_stock() }
   claim every holder: HolderId {
     every spare: Text {
@@ -373,6 +395,7 @@ pub fn make_plan(station: Station, jobs: Jobs) -> Plan {
     jobs.get(repair.machine) is some(job)
       and repair.outcome.is_all_or_none(station, job)
       and repair.outcome.takes_only_from(station, result.stopped)
+      and repair.outcome.takes_from_every_donor()
   }
 
   // No spare is taken twice, and none that has failed or is in a machine under repair.
