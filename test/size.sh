@@ -57,11 +57,11 @@ awk 'BEGIN {
 }' > repair.txt
 
 planned() {
-  printf 'repair Pump\n  %s x Kit\n' "$1" > jobs.txt
+  printf 'repair Pump\n  %s x Kit\n%s\n' "$1" "$2" > jobs.txt
   start=$(date +%s)
   "$PROGRAM" repair.txt --repair jobs.txt > plan.txt
   took=$(( $(date +%s) - start ))
-  echo "a repair with $1 of each part took $took s"
+  echo "a repair with $1 of each part${2:+ and a named donor} took $took s"
   [ "$took" -le 20 ]
 }
 
@@ -71,7 +71,17 @@ planned 40
 [ "$(awk '$2 == "take" { total += $3 } END { print total }' plan.txt)" = 20000 ]
 [ "$(awk 'length > 78' plan.txt)" = "" ]
 
+# G0 isn't among the usual donors, but is stopped if it's named.
+planned 40 '  borrow from G0'
+grep -q 'take [0-9]* from G0$' plan.txt
+[ "$(awk '$2 == "take" { total += $3 } END { print total }' plan.txt)" = 20000 ]
+
 # All 16 together would have enough, so the safe sets have to be searched.
 planned 60
 grep -q 'CANNOT BE FINISHED' plan.txt
 [ "$(grep -c 'to be had' plan.txt)" = 500 ]
+
+# The sets are searched with the named machine and then without it, and the page is the same.
+mv plan.txt unnamed.txt
+planned 60 '  borrow from G0'
+diff unnamed.txt plan.txt
