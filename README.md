@@ -143,8 +143,9 @@ is gone for the next. Every machine in the file counts as stopped throughout, an
 once it's chosen. Failed parts, and machines under `repair`, are never sources.
 
 Shelves, `down` machines and earlier donors may always be used. If they aren't enough, new donors
-are chosen. A set of them is safe if, with all of them stopped too, no vital service that any of
-them supplies is short. Of the safe sets that finish the repair, the plan takes:
+are chosen, starting with any that you [name](#naming-a-donor). A set of them is safe if, with all
+of them stopped too, no vital service that any of them supplies is short. Of the safe sets that
+finish the repair, the plan takes:
 
 1. One with the fewest vital machines.
 2. Among those, the one whose dearest donor is cheapest, then whose next dearest is, and so on.
@@ -163,6 +164,31 @@ A repair that no safe set can finish takes nothing and stops nothing, and the ex
 
 With 1,000 machines, a repair takes seconds at most, provided that no more than 16 vital ones hold a
 wanted part or its substitute. Beyond that, each further one may double the time.
+
+### Naming a donor
+
+The points don't know that a machine is due for an overhaul anyway. To borrow from it, add a line
+anywhere among the repair's parts:
+
+    repair Melt pump
+      2 x Bearing 6204
+      borrow from Compressor
+
+The line changes nothing if shelves and stopped machines can finish the repair, or if the machine is
+already an earlier repair's donor. Otherwise the repair draws on it after those, and ahead of every
+other running machine, whatever the points say. If that's not enough, further donors are chosen as
+above, with the named machine counted as stopped.
+
+If anything is taken from it, it's a donor like any other: it's listed under "Stop", it stays
+stopped, and later repairs may use it. If nothing is, it keeps running.
+
+Naming a machine doesn't override safety. The repair is planned as if the line weren't there if
+stopping the machine would leave a vital service short, or if no safe set of donors that includes it
+can finish the repair. The plan doesn't say so, and the machine just isn't under "Stop".
+
+The line is refused if it names an unknown machine, or one that's under `repair` or `down` anywhere
+in the file. So is a second one in a repair, and one under `down`. A repair with only this line is
+still empty.
 
 ## What's proved, and what's tested
 
@@ -200,17 +226,18 @@ Proved of a plan, for any station and jobs:
 - Only the part itself, or a substitute in the direction stated, is taken.
 - Parts come only from shelves and from machines that the plan counts as stopped. Those are just the
   jobs file's machines and the donors.
+- A machine becomes a repair's donor only if that repair takes a part from it, even if it was named.
 - Every repair in the jobs file is answered once, in the file's order. That it's finished whenever
   it can be is only tested.
 
 Only tested:
 
-- **A plan's choices, and its page.** That covers which donors are chosen, the order in which parts
-  are taken, the numbers "to be had", and that a repair is never called impossible if a safe set
-  could finish it. Every character is compared with a plain model that tries every set of donors, on
-  generated stations with eight machines, two shelves, four services, four parts and up to three
-  jobs. The jobs file's assemblies, refusals and warnings, and the page's wrapping, are tested by
-  examples.
+- **A plan's choices, and its page.** That covers which donors are chosen, when a named one is used,
+  the order in which parts are taken, the numbers "to be had", and that a repair is never called
+  impossible if a safe set could finish it. Every character is compared with a plain model that
+  tries every set of donors, on generated stations with eight machines, two shelves, four services,
+  four parts and up to three jobs, with and without `borrow from` lines. The jobs file's assemblies,
+  refusals and warnings, and the page's wrapping, are tested by examples.
 - **Reading the station file, and the papers.** Generated station files are read, and every
   character of their cards, tags and no-fallback list is compared with a plain model's. That covers
   the "Cost:" lines, the reasons under "Do not take from", the tags' checklists, the order of
