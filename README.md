@@ -192,57 +192,69 @@ still empty.
 
 ## What's proved, and what's tested
 
-The proofs start after the files have been read, and stop before the pages are written. They cover
-runs that finish, and rely on the claims of Stet's standard and graph libraries.
+The proofs start after the files have been read, and stop before the pages are written. So they take
+each name as it was read, and a misspelled part or assembly is just another part. They cover runs
+that finish, and rely on the claims of Stet's standard and graph libraries.
 
 Proved of the counts, for any assemblies and parts lists that are accepted:
 
 - A part's count includes every nested assembly, by every route and to any depth. No assembly is
   left unopened, and none that holds itself is accepted.
-- The numbers that say where those parts sit add up to that count.
+- The numbers that say where those parts sit, as in "4 in Motor", add up to that count.
 
-Proved of the cards, as they're worked out for any station:
+Proved of the cards, for any station. These hold for one broken machine and one donor, with every
+other machine running. For anything more, [plan the repair](#planning-a-repair).
 
-- Just the vital machines get cards, one each, and a card has every part of its machine, and no
-  other.
+- Each vital machine gets one card, and no other machine does. A card lists exactly its machine's
+  parts.
 - A donor is never offered if a vital service that it supplies would be short without it and the
   broken machine. Stopping an offered donor never makes a vital service short, or shorter than it
   was, either during the repair or after it.
-- A source has the part itself, or a substitute in the direction stated. No such shelf is left off,
-  and nor is any other machine that can be spared.
-- The machines that are withheld are just the others that have the part or a substitute, but can't
-  be spared.
-- Each donor is ranked by its real cost: the points of the ordinary services that it would leave
-  short, and the percentage left of its tightest vital service.
-- Sources come in the order given above. So shelf stock comes before borrowing, a cheaper donor
-  before a dearer one, and at the same cost the part itself before a substitute.
-- A spare gets a SHARED mark just when two or more cards list it, and the mark has the number of
-  those cards. Putting the mark on the pages is only tested.
+- A source has the part itself, or a substitute in the direction stated, though maybe fewer than are
+  fitted. Every shelf that has one is listed, and so is every other machine that has one and can be
+  spared.
+- "Do not take from" has exactly the other machines that have one but can't be spared.
+- A donor's cost is the points of its ordinary services that would be short without it and the
+  broken machine, and the percentage left of its tightest vital service, rounded down.
+- Sources come in [the order given above](#how-sources-are-ranked). So shelf stock comes before
+  borrowing, a cheaper donor before a dearer one, and at the same cost the part itself before a
+  substitute.
+- A spare gets a SHARED mark exactly when two or more cards list it, and the mark has the number of
+  those cards.
 
 Proved of a plan, for any station and jobs:
 
 - No spare is taken twice. All the repairs together take no more from a place than it has, less what
   has failed, and nothing from a machine that's under repair.
 - Only the part itself, or a substitute in the direction stated, is taken.
-- Parts come only from shelves and from machines that the plan counts as stopped. Those are just the
-  jobs file's machines and the donors.
+- Parts come only from shelves, `down` machines and the plan's donors. The machines that the plan
+  counts as stopped are exactly those in the jobs file and the donors.
 - A machine becomes a repair's donor only if that repair takes a part from it, even if it was named.
 - Every repair in the jobs file is answered once, in the file's order. That it's finished whenever
   it can be is only tested.
 
+Checked on every run:
+
+- A plan's donors, all stopped together, never make a vital service short, or shorter than it was.
+- A repair gets exactly the parts that it wants, or none.
+- A count that doesn't fit in 64 bits is refused.
+
+It's proved that no plan can break the first two rules and get past these checks. If a check failed,
+the program would stop without printing a plan.
+
 Only tested:
 
 - **A plan's choices, and its page.** That covers which donors are chosen, when a named one is used,
-  the order in which parts are taken, the numbers "to be had", and that a repair is never called
-  impossible if a safe set could finish it. Every character is compared with a plain model that
-  tries every set of donors, on generated stations with eight machines, two shelves, four services,
-  four parts and up to three jobs, with and without `borrow from` lines. The jobs file's assemblies,
-  refusals and warnings, and the page's wrapping, are tested by examples.
+  that shelves are drawn on first and the other sources in order, the numbers "to be had", and that
+  a repair is never called impossible if a safe set could finish it. Every character is compared
+  with a plain model that tries every set of donors, on generated stations with eight machines, two
+  shelves, four services, four parts and up to three jobs, with and without `borrow from` lines. The
+  jobs file's assemblies, refusals and warnings, and the page's wrapping, are tested by examples.
 - **Reading the station file, and the papers.** Generated station files are read, and every
   character of their cards, tags and no-fallback list is compared with a plain model's. That covers
-  the "Cost:" lines, the reasons under "Do not take from", the tags' checklists, the order of
-  sources that tie, and that nothing is listed twice. Those stations have five machines, two
-  shelves, four services, three parts and three levels of assemblies.
+  the "Cost:" lines, where the SHARED marks are printed, the reasons under "Do not take from", the
+  tags' checklists, the order of sources that tie, and that nothing is listed twice. Those stations
+  have five machines, two shelves, four services, three parts and three levels of assemblies.
 - **Slips in the file.** On generated files, a need with a second number in it is refused, an odd
   line break never joins two lines, invisible characters change nothing, a number straight after a
   name and a lone `#` is refused, and there's a warning for an assembly that nothing lists and for a
@@ -257,12 +269,3 @@ Only tested:
   seconds. Every source is listed, so the papers are far longer if most machines share their parts.
   A repair of 500 kinds of part, among 1,000 machines of which 16 vital ones hold them all, takes
   under a second.
-
-Checked on every run:
-
-- A count that doesn't fit in 64 bits is refused.
-- A plan's donors, all stopped together, never make a vital service short, or shorter than it was.
-- A repair gets exactly the parts that it wants, or none.
-
-The checks behind those last two are proved to be enough. If one failed, the program would stop
-without printing a plan.
