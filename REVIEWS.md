@@ -63,3 +63,66 @@ All exit with 0.
 10. **A plan can borrow a part while shelf stock that would save it lies unused.** Take the shelf
     in 5, and one repair that wants A, B and C, where a fan has B and C. The plan takes A from the
     shelf and both B and C from the fan, and leaves T. The fan had to stop for C anyway.
+
+## 2027-01-08, second review, at a1e7be6
+
+One small bug found, in saving. I found no card, tag or plan that breaks a stated rule.
+
+### Bug: `--out` fails for a folder whose path ends in `/.`
+
+- **Input.** `mkdir papers`, and then `tmp/main example/station.txt --out papers/.`. It's the same
+  with `./.` or `"$PWD/."`, as a script that joins a folder to a default of `.` would write.
+- **Right answer.** The three files are saved, and it exits with 0. README.md says that `--out`
+  saves them in a folder, and this one exists and can be written. `papers`, `papers/`, `papers/./`
+  and `.` all work.
+- **What it did.** It saved nothing, and exited with 3. Any earlier papers stay as they were, so
+  nothing is lost. The message doesn't name the folder:
+
+      spares: not every file was saved, so some may be out of date: "(an invalid path, such as one
+      with a name that's empty, . or .., or contains a slash)": the path or the operation is invalid
+
+### What I tried
+
+The first review's model covered only plans, so I began with the papers. All of it was on the built
+program.
+
+- **Papers.** A separate model agreed with the cards, tags and no-fallback list on 10,000 random
+  stations. They had up to 22 machines and shelves, six nested assemblies, shuffled headings and
+  names such as `2 x 4 timber`, `location pin` and Japanese ones. It compared every word, but not
+  where lines wrap or the order of the assemblies in a count. No line was over 78 columns.
+- **Plans against cards.** On 5,000 stations of up to 40 machines, a plan for one part took the
+  card's first source, and naming assemblies gave the same plan as listing their parts.
+- **Text.** 40,000 random edits of the example's station and jobs gave no panic. UTF-16, CR-only
+  lines and a loop of 100,000 assemblies were refused. A slow reader got all of 20,001 warnings.
+- **Files.** Over 20 ways to write the `--out` folder; a station that's a hard link into it, or is
+  read from it by /dev/stdin; a pipe that pauses for 35 s; signals while reading or waiting for the
+  lock; and a write that fails part way. The station file was never overwritten.
+- **Size.** With 1,000 machines, 100 repairs and 500 machines down took 16 s in all. One repair of
+  12,870 parts, each in a different 8 of 16 vital machines, took 1.5 s. With 20 parts common to all
+  1,000 machines, 200 cards took 13 s and 1.9 GB of memory, and the papers came to 390 MB.
+
+### For the owner to decide
+
+These follow the stated rules, but could hurt. The numbers carry on from the first review. All exit
+with 0, and give no warning of the problem.
+
+11. **A machine with no `supplies` line is a free donor.** Leave that line out of Generator 2 in
+    example/station.txt. Generator 1's card then offers its injectors with "no service falls short",
+    and they leave the no-fallback list. A plan for `3 x Injector` says "Stop: Generator 2", the
+    last one running. The only sign is "Power has 0 kW". A service with no `vital` or `costs` line
+    is refused for this very reason. Should a machine that supplies nothing get a warning?
+12. **A repair of an assembly counts as finished with just its listed parts.** The pump's Motor
+    lists `2 x Bearing`, and a shelf has two loose bearings. If the motor burns out, `1 x Motor`
+    gets a finished plan of two bearings, which never mentions the motor. NOTES.md says to list such
+    a unit as a part, but README.md doesn't, and its sample repair asks for `1 x Motor`.
+13. **A service that's already lost still costs its points, so a plan loses a second one.** Laundry
+    (costs 9) needs both Washer and Dryer, and Baking (costs 8) needs Oven. Dryer and Oven each have
+    the wanted bearing. With `down Washer`, the plan stops Oven and loses the baking, though
+    stopping Dryer would lose nothing more.
+14. **One spare that's the only fallback for two parts on one card isn't marked.** A pump has an A
+    and a B, and a shelf's one T replaces either. The card lists T twice with no mark, and the last
+    page says that every part has a source. A plan for both says CANNOT BE FINISHED, above two lines
+    that each read "wanted: 1, to be had: 1".
+15. **Look-alike punctuation hides a donor.** A pump has `Bearing 6204-2RS`, and a fan has the same
+    name pasted with a non-breaking hyphen (U+2011). The pump's bearing is listed as having no
+    fallback. Unmatched names get a warning on shelves, but not in machines.
