@@ -320,3 +320,38 @@ test "a part that the jobs file spells differently gets a warning, and the same 
     }
   })
 }
+
+// Planned alone, the second file would stop the generator that the first one needs running.
+test "a second --repair is refused, and no plan is printed" with scenarios {
+  with_tool(() => {
+    write_file("a.txt", "repair Generator 2\n  2 x Belt A42\n")
+    write_file("b.txt", "repair Melt pump\n  1 x Shaft seal\ndown Washer\n  1 x Shaft seal\n")
+    second = each("--repair b.txt", "--repair=b.txt", "--repair a.txt")
+    expect run_command(
+      each("station.txt --repair a.txt {second}", "--repair=a.txt station.txt {second}")
+    ) == CommandResult { exit_code: 2, stderr: "spares: --repair was given twice (see --help)\n" }
+  })
+}
+
+test "a second --out is refused, and nothing is saved" with scenarios {
+  with_tool(() => {
+    second = each("--out b", "--out=b", "--out a")
+    expect run_command(each("station.txt --out a {second}", "--out=a station.txt {second}"))
+      == CommandResult { exit_code: 2, stderr: "spares: --out was given twice (see --help)\n" }
+    expect read_papers("a") == [none, none, none] and read_papers("b") == [none, none, none]
+  })
+}
+
+test "a file or folder with no option before it is refused, unless it's the station"
+    with scenarios {
+  with_tool(() => {
+    before = each("", "--", "--out old", "--repair jobs.txt")
+    expect run_command("station.txt {before} {each("station.txt", "jobs.txt", "old")}")
+      == CommandResult {
+        exit_code: 2,
+        stderr: "spares: too many arguments for STATION: expected 1 (see --help)\n",
+      }
+
+    expect read_papers("old") == [none, "old tags", none]
+  })
+}
