@@ -30,6 +30,7 @@
 11. A repair is never called impossible if a safe set of donors could finish it with what the
     earlier repairs left.
 12. A machine that I name with `borrow from` is stopped only if a part is taken from it.
+13. No file or folder on my command line is silently ignored.
 
 ## Other rules
 

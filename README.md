@@ -20,9 +20,9 @@ When something does break, it can [plan the repair](#planning-a-repair).
     tmp/spares example/station.txt --repair example/jobs.txt   # prints a plan instead
 
 It exits with 1 for a mistake in the station file or the jobs file, 2 for a wrong command line (such
-as `--repair` with `--out`) or a file that can't be read, and 3 if the output couldn't be written.
-Likely slips, such as a shelf part that fits no machine or an assembly that nothing lists, get a
-warning on standard error.
+as `--repair` with `--out`, or either of them twice) or a file that can't be read, and 3 if the
+output couldn't be written. Likely slips, such as a shelf part that fits no machine or an assembly
+that nothing lists, get a warning on standard error.
 
 ## The station file
 

@@ -90,7 +90,7 @@ fn print_plan(station: Station, edition: Str, file: cli.File) -> u8 {
 }
 
 fn main() -> u8 {
-  options = cli.read<Options>("spares") catch e { return cli.report(e) }
+  options = cli.read<Options>("spares", reject_repeats: true) catch e { return cli.report(e) }
   text = io.read_text(options.station.path()) catch e { return io.report(2, "spares: {e}") }
   station = reading.parse(text) catch e { return report_mistake(options.station, e) }
   warn(options.station, warnings.find(station))
