@@ -355,3 +355,34 @@ test "a file or folder with no option before it is refused, unless it's the stat
     expect read_papers("old") == [none, "old tags", none]
   })
 }
+
+test "a forgotten supplies line gets a warning, and the same papers or plan" with scenarios {
+  with_tool(() => {
+    heading = "machine Generator 2\n  location Powerhouse\n"
+    write_file("station.txt", example_station.replace("{heading}  supplies 80 to Power\n", heading))
+    write_file("jobs.txt", "repair Generator 1\n  3 x Injector\n")
+    stderr =
+      "station.txt: warning: Generator 2 supplies no service, so stopping it counts as free\n"
+    plan = """
+      Out of action: Generator 1
+
+      Repair Generator 1 (Powerhouse)
+        Stop: Generator 2
+        Injector - wanted: 3
+          Borrow: take 3 from Generator 2 (Powerhouse)
+
+      With all these machines stopped:
+        Power has 0 kW and needs 60 - VITAL AND SHORT
+      """
+    rule = "=".repeat(78)
+    expect run_command("station.txt --repair jobs.txt") == CommandResult {
+      stdout: "{rule}\nREPAIR PLAN\nKestrel Ridge, edition 98dd576a\n{rule}\n{plan}\n",
+      stderr,
+    }
+
+    expect run_command("station.txt --out papers") == CommandResult { stderr }
+    papers = read_papers("papers").map(saved => saved else panic("all three are saved"))
+    expect papers[0].contains("Generator 2 (Powerhouse) has 4\n     Cost: no service falls short")
+    expect run_command("station.txt") == CommandResult { stdout: papers.join("\u{c}\n"), stderr }
+  })
+}
