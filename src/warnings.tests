@@ -11,6 +11,35 @@ test "a vital service that's already short, and a vital machine with no parts" {
     .is_empty()
 }
 
+table Use | importance: Str {
+  heat    | "vital"
+  laundry | "costs 3"
+  scrap   | "costs 0"
+}
+
+type Place = shelf | machine(supplies: List<Use>)
+
+test "just the machines that supply nothing get a warning that they're free, one each" (
+  places: List<(Place, Bool)>,
+) {
+  var text = Use.all.map(use => "service {use.name}\n {use.importance}\n needs 1\n").join("")
+  var expected = List<Text>()
+  for at, (place, has_parts) in places {
+    text.add("{if place is :shelf { "shelf" } else { "machine" }} P{at}\n")
+    if has_parts { text.add(" 1 x Seal\n 2 x Belt\n") }
+    :machine(supplies) = place else continue
+    for use in Use.all {
+      if supplies.has(use) { text.add(" supplies 1 to {use.name}\n") }
+    }
+
+    if supplies.is_empty() {
+      expected.push("P{at} supplies no service, so stopping it counts as free")
+    }
+  }
+
+  expect warnings_for(text).filter(warning => warning.contains("free")) == expected
+}
+
 test "part names that match nothing" {
   expect warnings_for("""
     machine Pump
