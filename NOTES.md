@@ -31,6 +31,7 @@
     earlier repairs left.
 12. A machine that I name with `borrow from` is stopped only if a part is taken from it.
 13. No file or folder on my command line is silently ignored.
+14. A machine with no `supplies` line is never counted as a free donor without a warning.
 
 ## Other rules
 
@@ -41,6 +42,7 @@
   if the file says that too.
 - Machines don't depend on each other. A service that a vital machine can't run without, such as its
   fuel feed, has to be listed as vital itself.
+- A machine that has one `supplies` line gets no warning if another was forgotten.
 - The technician puts a cost on each ordinary service, and using up a vital service's reserve is
   dearer than any such number.
 - One spare is a fallback for four fitted parts, and the card gives both counts.

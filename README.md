@@ -59,6 +59,10 @@ its details indented below it, and the headings can come in any order.
     substitute Bearing 6204 sealed   # works in this direction only
       replaces Bearing 6204
 
+A machine with no `supplies` line gets a warning, since stopping it counts as free. If it really
+supplies nothing, as with a wreck that's kept for parts, you can avoid the warning by having it
+supply a service that `costs 0`.
+
 Any name that isn't an assembly is a part. Names match whatever their case and however many spaces
 are between their words, but `Belt A42` isn't `Belt A 42`. Invisible characters, such as a soft
 hyphen in pasted text, are dropped.
@@ -257,8 +261,8 @@ Only tested:
   have five machines, two shelves, four services, three parts and three levels of assemblies.
 - **Slips in the file.** On generated files, a need with a second number in it is refused, an odd
   line break never joins two lines, invisible characters change nothing, a number straight after a
-  name and a lone `#` is refused, and there's a warning for an assembly that nothing lists and for a
-  part or an assembly that's written in several ways.
+  name and a lone `#` is refused, and there's a warning for a machine that supplies nothing, for an
+  assembly that nothing lists and for a part or an assembly that's written in several ways.
 - **Which assembly a part is said to be in,** and that assemblies are only refused as a loop if
   they make one, on generated assemblies.
 - **Saving.** In simulated crashes, power cuts and disk faults, each file is left old or new, and

@@ -393,7 +393,12 @@ test "long lines wrap as on the other pages" with scenarios {
       Water has 0 and needs 1 - VITAL AND SHORT
     """
   edition = crc.crc32(0, "{station}\n").hex(8)
-  expect_result(station, "down Sled\nrepair {name}\n 2 x Seal", printed("Edition {edition}", plan))
+  warnings = ["Spare {name}", "Other {name}", "Sled"].map(machine => {
+    "station.txt: warning: {machine} supplies no service, so stopping it counts as free\n"
+  })
+
+  expected = CommandResult { ..printed("Edition {edition}", plan), stderr: warnings.join("") }
+  expect_result(station, "down Sled\nrepair {name}\n 2 x Seal", expected)
 }
 
 const three_boilers: Str = """

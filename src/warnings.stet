@@ -20,6 +20,20 @@ fn empty_cards(station: Station) -> List<Text> {
   warnings
 }
 
+// A wreck that's kept for parts supplies nothing, but so does a generator whose line was forgotten.
+fn free_donors(station: Station) -> List<Text> {
+  suppliers =
+    Set.of(station.services.flat_map(service => service.supplies.map(supply => supply.machine)))
+  var warnings = List<Text>()
+  for id: HolderId, holder in station.holders {
+    if holder.kind is :machine and not suppliers.has(id) {
+      warnings.push("{holder.name} supplies no service, so stopping it counts as free")
+    }
+  }
+
+  warnings
+}
+
 // Parts aren't declared, so a name that matches nothing is the only sign of a misspelling.
 fn unmatched_parts(station: Station) -> List<Text> {
   var fitted = Set<Text>(), shelved = Set<Text>()
@@ -56,6 +70,7 @@ pub fn merged_spellings(groups: [List<Text>]) -> List<Text> {
 pub fn find(station: Station) -> List<Text> {
   short_services(station)
     + empty_cards(station)
+    + free_donors(station)
     + merged_spellings(station.merged_spellings)
     + unlisted_assemblies(station)
     + unmatched_parts(station)

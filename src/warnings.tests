@@ -53,6 +53,7 @@ test "part names that match nothing" {
       replaces Seal
     """)
     == [
+      "Pump supplies no service, so stopping it counts as free",
       `"Seel" is on a shelf, but fits no machine`,
       `"Sael" has a substitute, but is in no machine`,
       `"Rope" is a substitute, but no shelf or machine has one`,
@@ -60,8 +61,10 @@ test "part names that match nothing" {
 }
 
 test "an assembly whose name is misspelled in its machine" {
-  expect warnings_for("machine Pump\n  1 x Moter\nassembly Motor\n  2 x Bearing")
-    == [`"Motor" is an assembly, but no machine, shelf or assembly lists it`]
+  expect warnings_for("machine Pump\n  1 x Moter\nassembly Motor\n  2 x Bearing") == [
+    "Pump supplies no service, so stopping it counts as free",
+    `"Motor" is an assembly, but no machine, shelf or assembly lists it`,
+  ]
 }
 
 type Assembly = motor | head | shaft | rotor

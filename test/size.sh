@@ -59,10 +59,11 @@ awk 'BEGIN {
 planned() {
   printf 'repair Pump\n  %s x Kit\n%s\n' "$1" "$2" > jobs.txt
   start=$(date +%s)
-  "$PROGRAM" repair.txt --repair jobs.txt > plan.txt
+  "$PROGRAM" repair.txt --repair jobs.txt > plan.txt 2> warnings.txt
   took=$(( $(date +%s) - start ))
   echo "a repair with $1 of each part${2:+ and a named donor} took $took s"
   [ "$took" -le 20 ]
+  [ "$(grep -c 'M[0-9]* supplies no service' warnings.txt)" = 983 ]
 }
 
 # These vital donors were found by a separate program that tried every set.
