@@ -124,6 +124,27 @@ test "a named machine that gives nothing sways its own repair's donors, and no l
     == ["stop A, 1 Seal from A", "stop Washer 1, 1 Seal from Washer 1"]
 }
 
+test "a named machine whose useful parts the shelves cover sways no donor" {
+  places = """
+    machine Well
+      supplies 1 to Water
+      1 x Belt
+      1 x Gasket
+    machine Washer 1
+      supplies 1 to Laundry
+      1 x Belt
+    machine Washer 2
+      supplies 1 to Laundry
+      1 x Gasket
+    machine Scrap
+      1 x Gasket
+    shelf Store
+      1 x Belt
+    """
+  expect planned(places, "repair Well\n 1 x Belt\n 1 x Gasket\n borrow from Washer 1")
+    == ["stop Washer 2, 1 Belt from Store, 1 Gasket from Washer 2"]
+}
+
 test "naming an earlier repair's donor doesn't move it ahead of other stopped machines" {
   places = "machine A\n 2 x Seal\n 1 x Packing\nmachine B\n 2 x Seal\n 1 x Packing"
   expect planned(places, "repair Pump\n 4 x Seal\nrepair Twin\n 1 x Seal\n borrow from B")

@@ -597,6 +597,46 @@ test "a named machine keeps running if only other donors have what's lacking" wi
   expect_result(three_boilers, jobs, printed("Cape Harrow, edition 363281ce", plan))
 }
 
+test "naming a machine that has no useful part doesn't cost the station a service" with scenarios {
+  station = """
+    service Drinking water
+      vital
+      needs 600 L/day
+    service Laundry
+      needs 1
+      costs 9
+    service Workshop air
+      needs 1
+      costs 5
+    machine Melt pump
+      supplies 900 to Drinking water
+      2 x Bearing 6204
+    machine Washer 1
+      supplies 1 to Laundry
+      1 x Belt A42
+    machine Washer 2
+      supplies 1 to Laundry
+      1 x Bearing 6204
+    machine Compressor
+      supplies 1 to Workshop air
+      1 x Bearing 6204
+    """
+  jobs = "repair Melt pump\n  1 x Bearing 6204\n  borrow from Washer 1"
+  plan = """
+    Out of action: Melt pump
+
+    Repair Melt pump
+      Stop: Washer 2
+      Bearing 6204 - wanted: 1
+        Borrow: take 1 from Washer 2
+
+    With all these machines stopped:
+      Drinking water has 0 L/day and needs 600 - VITAL AND SHORT
+      Laundry has 1 and needs 1
+    """
+  expect_result(station, jobs, printed("Edition 6bbdec3b", plan))
+}
+
 test "a repair that can't be finished doesn't stop its named donor" with scenarios {
   jobs = """
     repair Melt pump
