@@ -240,7 +240,8 @@ fn Day.repair_with(edit self, named: Int, wanted: [Int]) -> Text? {
   var day = Day { ..self, stopped: @stopped + [named] }
   further = try day.best_set(others, wanted)
   taken = day.take_parts(named, further, wanted)
-  donors: List<Int> = if day.left[named] == @left[named] { further } else { further + [named] }
+  if day.left[named] == @left[named] { return none }
+  donors = further + [named]
   @left = day.left
   @stopped.extend(donors)
   "  Stop: {names(donors)}\n{taken}"
@@ -337,6 +338,32 @@ test "a machine is under Stop only if that repair takes a part from it" (seed: u
       for name in stops.split_text(", ") { expect repair.contains(" from {name}\n") }
     }
   }
+}
+
+// Returns the lines that the page has under the heading of this machine's repair.
+fn lines_under(page: Str, place: Int) -> List<Text> {
+  (_, some(rest)) = page.cut_text("\nRepair p{place}\n") else panic("every repair is answered")
+  rest.cut_text("\n\n").0.lines().map(line => "{line}")
+}
+
+// This compares the program's own pages, so it can't share a mistake with the model.
+test "a borrow from line changes the plan only if that repair takes a part from its machine" {
+  set_time_limit(120s)
+  var unused = 0
+  for seed in 0..1500 {
+    world = World(u64(seed)).with_named_donors(u64(seed))
+    page = world.printed()
+    for at, each in world.listings {
+      named = each.named else continue
+      if lines_under(page, each.place).any(line => line.ends_with(" from p{named}")) { continue }
+      var without = copy world
+      without.listings[at].named = none
+      expect page == without.printed()
+      unused += 1
+    }
+  }
+
+  expect unused >= 1000
 }
 
 test "it agrees on a fixed run of worlds with named donors, where naming often matters" {
