@@ -6,9 +6,11 @@
    1, 9 and 11 below outrank it. The repair is planned as if the line weren't there if stopping the
    named machine would leave a vital service short, or if only a set of donors without it can safely
    finish the repair. The plan doesn't say why the machine was passed over. Should it?
-2. Should a named machine that ends up giving nothing still sway the choice of donors? It does,
-   since the ticket has them chosen "with the named machine counted as stopped". So naming one of
-   two washers makes the other dearer, even if the named one then keeps running.
+2. Should a named machine be stopped for a part that the shelves could cover only if their
+   substitutes were shared out differently? It is, if the repair needs some donor anyway, since
+   following the line does then take a part from it. Say that a shelf's one packing fits a gasket or
+   a seal, and a later shelf's cork fits only the gasket. The gasket gets the packing, and the seal
+   comes from the named machine.
 
 ## Rules that must always hold
 
@@ -32,6 +34,8 @@
 12. A machine that I name with `borrow from` is stopped only if a part is taken from it.
 13. No file or folder on my command line is silently ignored.
 14. A machine with no `supplies` line is never counted as a free donor without a warning.
+15. A `borrow from` line changes what's stopped or taken only if that repair takes a part from its
+    machine.
 
 ## Other rules
 

@@ -184,7 +184,8 @@ other running machine, whatever the points say. If that's not enough, further do
 above, with the named machine counted as stopped.
 
 If anything is taken from it, it's a donor like any other: it's listed under "Stop", it stays
-stopped, and later repairs may use it. If nothing is, it keeps running.
+stopped, and later repairs may use it. If nothing would be, because it has no useful part or the
+shelves cover those that it has, the repair is planned as if the line weren't there.
 
 Naming a machine doesn't override safety. The repair is planned as if the line weren't there if
 stopping the machine would leave a vital service short, or if no safe set of donors that includes it
@@ -252,8 +253,10 @@ Only tested:
   that shelves are drawn on first and the other sources in order, the numbers "to be had", and that
   a repair is never called impossible if a safe set could finish it. Every character is compared
   with a plain model that tries every set of donors, on generated stations with eight machines, two
-  shelves, four services, four parts and up to three jobs, with and without `borrow from` lines. The
-  jobs file's assemblies, refusals and warnings, and the page's wrapping, are tested by examples.
+  shelves, four services, four parts and up to three jobs, with and without `borrow from` lines. On
+  those, leaving out a line whose repair takes nothing from its machine doesn't change what's
+  stopped or taken. The jobs file's assemblies, refusals and warnings, and the page's wrapping, are
+  tested by examples.
 - **Reading the station file, and the papers.** Generated station files are read, and every
   character of their cards, tags and no-fallback list is compared with a plain model's. That covers
   the "Cost:" lines, where the SHARED marks are printed, the reasons under "Do not take from", the

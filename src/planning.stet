@@ -262,14 +262,20 @@ fn Options.choose(self) -> (List<Source>, Pool)? {
 }
 
 // Returns none if the repair is to be planned as if it named no donor. Naming one never leaves a
-// vital service short, or makes a repair impossible.
+// vital service short or makes a repair impossible, and changes nothing unless it gives a part.
 fn Planner.choose_with_named(self, request: Request, usual: Options) -> (List<Source>, Pool)? {
+  proved require request.is_right(@station)
   claim if result is some((sources, _)) { @are_idle_unless_running(sources) }
 
   named = try request.job.named_donor
   if @stopped.has(named) or usual.problem.needs_no_donor() { return none }
   if not is_safe(@station, @stopped, [named]) { return none }
-  @options(request, @stopped + [named]).choose()
+  (sources, pool) = try @options(request, @stopped + [named]).choose()
+
+  // Whether it gives a part depends on how the spares are shared out, so that's tried on a copy.
+  var trial = copy self
+  takings = trial.take_parts(request, sources, pool)
+  if takings.any(each => each.holder == named) { (sources, pool) } else { none }
 }
 
 // Lists the places and spares to draw one part from, in order. Ties are as on the cards.
@@ -375,7 +381,7 @@ fn Planner.repair(edit self, job: Job) -> Outcome {
     }))
   }
 
-  // A named machine that gives nothing keeps running.
+  // Only a machine that gives a part is stopped.
   takings = @take_parts(request, sources, pool)
   drawn_on = Set.of(takings.map(each => each.holder))
   machines = sources

@@ -108,7 +108,7 @@ test "a named donor is drawn on first, and counts as stopped when the others are
     == ["stop Washer 2, stop Scrap, 1 Packing from Washer 2, 1 Packing from Scrap"]
 }
 
-test "a named machine that gives nothing sways its own repair's donors, and no later one's" {
+test "a named machine that gives nothing sways neither its own repair's donors nor a later one's" {
   places = """
     machine Washer 1
       supplies 1 to Laundry
@@ -121,7 +121,7 @@ test "a named machine that gives nothing sways its own repair's donors, and no l
       1 x Seal
     """
   expect planned(places, "repair Pump\n 1 x Seal\n borrow from Washer 2\nrepair Twin\n 1 x Seal")
-    == ["stop A, 1 Seal from A", "stop Washer 1, 1 Seal from Washer 1"]
+    == ["stop Washer 1, 1 Seal from Washer 1", "stop A, 1 Seal from A"]
 }
 
 test "a named machine whose useful parts the shelves cover sways no donor" {
