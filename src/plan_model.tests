@@ -265,6 +265,14 @@ fn Day.repair(edit self, named: Int?, wanted: [Int]) -> Text {
   if donors.is_empty() { taken } else { "  Stop: {names(donors)}\n{taken}" }
 }
 
+// This is for the day's end, when every repair has been planned.
+fn Day.do_not_stop(self, named: Int?) -> Text {
+  place = named else return ""
+  short = @vitals_of([place]).filter(utility => @is_short(utility, [place]))
+  if @stopped.has(place) or short.is_empty() { return "" }
+  "  Do not stop: p{place} (needed for {short.map(utility => "u{utility}").join(" and ")})\n"
+}
+
 fn World.plan(self) -> Text {
   var day = Day { world: self, stopped: [], left: @places.map(place => place.has) }
   for each in @listings {
@@ -276,10 +284,10 @@ fn World.plan(self) -> Text {
 
   var text = "{"=".repeat(78)}\nREPAIR PLAN\nEdition 1\n{"=".repeat(78)}\n"
   text.add("Out of action: {names(day.stopped)}\n")
-  for each in @listings {
-    if each.is_repair {
-      text.add("\nRepair p{each.place}\n{day.repair(each.named, each.counts)}")
-    }
+  repairs = @listings.filter(each => each.is_repair)
+  outcomes = repairs.map(each => day.repair(each.named, each.counts))
+  for at, each in repairs {
+    text.add("\nRepair p{each.place}\n{day.do_not_stop(each.named)}{outcomes[at]}")
   }
 
   text.add("\nWith all these machines stopped:\n")
@@ -346,8 +354,13 @@ fn lines_under(page: Str, place: Int) -> List<Text> {
   rest.cut_text("\n\n").0.lines().map(line => "{line}")
 }
 
+// Leaves just what's stopped and taken, and what comes of that.
+fn without_cautions(page: Str) -> Text {
+  page.lines().filter(line => not line.starts_with("  Do not stop: ")).join("\n")
+}
+
 // This compares the program's own pages, so it can't share a mistake with the model.
-test "a borrow from line changes the plan only if that repair takes a part from its machine" {
+test "a borrow from line changes what's stopped or taken only if its machine gives a part" {
   set_time_limit(120s)
   var unused = 0
   for seed in 0..1500 {
@@ -358,7 +371,7 @@ test "a borrow from line changes the plan only if that repair takes a part from 
       if lines_under(page, each.place).any(line => line.ends_with(" from p{named}")) { continue }
       var without = copy world
       without.listings[at].named = none
-      expect page == without.printed()
+      expect without_cautions(page) == without_cautions(without.printed())
       unused += 1
     }
   }
@@ -368,14 +381,17 @@ test "a borrow from line changes the plan only if that repair takes a part from 
 
 test "it agrees on a fixed run of worlds with named donors, where naming often matters" {
   set_time_limit(120s)
-  var changed = 0
+  var changed = 0, cautioned = 0, cautioned_for_both = 0
   for seed in 0..1500 {
     unnamed = World(u64(seed))
     world = unnamed.with_named_donors(u64(seed))
     plan = world.plan()
     expect world.printed() == plan
-    if plan != unnamed.printed() { changed += 1 }
+    if without_cautions(plan) != without_cautions(unnamed.printed()) { changed += 1 }
+    cautioned += plan.count("Do not stop")
+    cautioned_for_both += plan.count("needed for u0 and u2")
   }
 
   expect changed >= 200
+  expect cautioned >= 100 and cautioned_for_both >= 10
 }
