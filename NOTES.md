@@ -2,11 +2,7 @@
 
 ## Open questions about the spec
 
-1. What should `borrow from` do when it can't safely be followed? The ticket doesn't say, so rules
-   1, 9 and 11 below outrank it. The repair is planned as if the line weren't there if stopping the
-   named machine would leave a vital service short, or if only a set of donors without it can safely
-   finish the repair. The plan doesn't say why the machine was passed over. Should it?
-2. Should a named machine be stopped for a part that the shelves could cover only if their
+1. Should a named machine be stopped for a part that the shelves could cover only if their
    substitutes were shared out differently? It is, if the repair needs some donor anyway, since
    following the line does then take a part from it. Say that a shelf's one packing fits a gasket or
    a seal, and a later shelf's cork fits only the gasket. The gasket gets the packing, and the seal
@@ -36,6 +32,7 @@
 14. A machine with no `supplies` line is never counted as a free donor without a warning.
 15. A `borrow from` line changes what's stopped or taken only if that repair takes a part from its
     machine.
+16. A named machine that's left running gets "Do not stop" exactly when a vital service needs it.
 
 ## Other rules
 
@@ -93,6 +90,8 @@
   later one in the station file that has two.
 - A repair doesn't look ahead, so it may take a spare that a later one can't do without, or one from
   the machine that a later one names.
+- Named machines that are left running are judged for "Do not stop" one at a time. So if a vital
+  service can spare either of two, but not both, neither gets the line.
 - `borrow from` is written in lower case, like the other keywords. A repair that has only such a
   line is reported at its heading, as any empty one is.
 - A repair whose parts are held by more than 16 vital machines is still planned exactly, however

@@ -189,7 +189,17 @@ shelves cover those that it has, the repair is planned as if the line weren't th
 
 Naming a machine doesn't override safety. The repair is planned as if the line weren't there if
 stopping the machine would leave a vital service short, or if no safe set of donors that includes it
-can finish the repair. The plan doesn't say so, and the machine just isn't under "Stop".
+can finish the repair.
+
+If a named machine is still running at the end of the whole plan, and stopping it as well would
+leave short a vital service that it supplies, the plan says so under that repair's heading:
+
+    Repair Generator 1 (Powerhouse)
+      Do not stop: Generator 2 (needed for Power)
+      CANNOT BE FINISHED. Take nothing for it.
+
+That line appears whether the repair is finished or not, and counts later repairs' donors as stopped
+too. Any other named machine gets no such line.
 
 The line is refused if it names an unknown machine, or one that's under `repair` or `down` anywhere
 in the file. So is a second one in a repair, and one under `down`. A repair with only this line is
@@ -235,6 +245,9 @@ Proved of a plan, for any station and jobs:
 - Parts come only from shelves, `down` machines and the plan's donors. The machines that the plan
   counts as stopped are exactly those in the jobs file and the donors.
 - A machine becomes a repair's donor only if that repair takes a part from it, even if it was named.
+- A repair's named machine is picked for "Do not stop" exactly when the plan leaves it running, and
+  a vital service that it supplies would be short without it. Printing that line, with the right
+  services, is only tested.
 - Every repair in the jobs file is answered once, in the file's order. That it's finished whenever
   it can be is only tested.
 

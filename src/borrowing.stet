@@ -114,6 +114,16 @@ pub fn is_left_short(service: Service, stopped: [HolderId], donor: HolderId) -> 
   service.is_supplied_by(donor) and supply_left(service, stopped, donor) < service.needs
 }
 
+// Names the vital services that would be short if the donor were stopped as well as these machines.
+pub fn needed_for(station: Station, stopped: [HolderId], donor: HolderId) -> List<Text> {
+  claim result.is_empty() == can_be_spared(station, stopped, donor)
+
+  station.services.filter_map(service => {
+    is_reason = service.importance is :vital and is_left_short(service, stopped, donor)
+    if is_reason { service.name } else { none }
+  })
+}
+
 // Returns none if the donor mustn't be stopped as well as these machines.
 pub fn borrowing_cost(station: Station, stopped: [HolderId], donor: HolderId) -> Cost? {
   claim (result is not none) == can_be_spared(station, stopped, donor)

@@ -30,6 +30,12 @@ pub fn name_and_location(holder: Holder) -> Text {
   if holder.location is some(location) { "{holder.name} ({location})" } else { holder.name }
 }
 
+// For example "Generator 2 (needed for Power and Heat)".
+pub fn name_and_reason(station: Station, stopped: [HolderId], machine: HolderId) -> Text {
+  services = borrowing.needed_for(station, stopped, machine)
+  "{station.holders[machine].name} (needed for {services.join(" and ")})"
+}
+
 // For example "5 (1 in no assembly, 4 in Motor)".
 fn count_and_spots(holding: Holding) -> Text {
   if holding.spots is [only] {
@@ -101,16 +107,7 @@ fn Paperwork.add_source(self, edit page: Page, card: Card, part: Str, rank: Int,
 
 fn Paperwork.add_withheld(self, edit page: Page, margin: Str, card: Card, entry: Entry) {
   if entry.withheld.is_empty() { return }
-  machines = entry.withheld.map(donor => {
-    short = @station.services.filter_map(service => {
-      is_reason =
-        service.importance is :vital and borrowing.is_left_short(service, [card.machine], donor)
-      if is_reason { service.name } else { none }
-    })
-
-    "{@station.holders[donor].name} (needed for {short.join(" and ")})"
-  })
-
+  machines = entry.withheld.map(donor => name_and_reason(@station, [card.machine], donor))
   page.item(margin, "Do not take from: {machines.join(", ")}")
 }
 

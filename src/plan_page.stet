@@ -16,10 +16,15 @@ fn add_taking(edit page: Page, station: Station, taking: Taking) {
   if taking.spare != taking.part { page.item("      ", "Substitute: {taking.spare}") }
 }
 
-fn add_repair(edit page: Page, station: Station, jobs: Jobs, repair: Repair) {
-  wanted = jobs[repair.machine].parts
+fn add_repair(edit page: Page, station: Station, jobs: Jobs, plan: Plan, repair: Repair) {
+  job = jobs[repair.machine]
+  wanted = job.parts
   page.blank_line()
   page.paragraph("Repair {name_and_location(station.holders[repair.machine])}")
+  if plan.must_not_stop(station, job) is some(named) {
+    page.item("  ", "Do not stop: {paperwork.name_and_reason(station, plan.stopped, named)}")
+  }
+
   match repair.outcome {
     :finished(donors, takings) => {
       if not donors.is_empty() { page.item("  ", "Stop: {names(station, donors)}") }
@@ -47,7 +52,7 @@ fn service_line(service: Service, stopped: [HolderId]) -> Text {
 pub fn write(station: Station, edition: Str, jobs: Jobs, plan: Plan) -> Page {
   var page = Page("REPAIR PLAN", paperwork.subtitle(station, edition))
   page.paragraph("Out of action: {names(station, jobs.keys())}")
-  for repair in plan.repairs { add_repair(edit page, station, jobs, repair) }
+  for repair in plan.repairs { add_repair(edit page, station, jobs, plan, repair) }
   page.blank_line()
   page.paragraph("With all these machines stopped:")
   for service in station.services {

@@ -433,3 +433,20 @@ pub fn make_plan(station: Station, jobs: Jobs) -> Plan {
 
   Plan { repairs, stopped: planner.stopped }
 }
+
+// Returns the job's named machine if the whole plan leaves it running and a vital service needs it.
+pub fn Plan.must_not_stop(self, station: Station, job: Job) -> HolderId? {
+  claim every machine: HolderId {
+    (result == machine)
+      == (job.named_donor == machine
+        and not @stopped.has(machine)
+        and not borrowing.can_be_spared(station, @stopped, machine))
+  }
+
+  named = try job.named_donor
+  if @stopped.has(named) or borrowing.needed_for(station, @stopped, named).is_empty() {
+    return none
+  }
+
+  named
+}
