@@ -52,6 +52,13 @@ test "--out saves the three documents and prints nothing" with scenarios {
   })
 }
 
+test "--out papers/. saves in papers" with scenarios {
+  with_tool(() => {
+    expect run_command("station.txt --out papers/.") == CommandResult {}
+    expect read_papers("papers") == example_papers
+  })
+}
+
 test "old tags are cleared when there are no donors, but kept when the file has a mistake"
     with scenarios {
   with_tool(() => {
