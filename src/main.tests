@@ -90,6 +90,35 @@ test "the station file is never overwritten" with scenarios {
   })
 }
 
+// Each of these leaves a path in the same folder.
+table Padding | text: Str {
+  slash       | "/"
+  dot         | "/."
+}
+
+type Paddings = List<Padding> where it.size <= 4
+
+test "every way to write a folder saves there, and never over the station file" (
+  has_leading_dot: Bool,
+  inner: Paddings,
+  last: Paddings,
+) with scenarios {
+  with_tool(() => {
+    folder = "{if has_leading_dot { "./" } else { "" }}new{inner.map(each => each.text).join("")}"
+      + "/papers{last.map(each => each.text).join("")}"
+    expect run_command("station.txt --out {folder}") == CommandResult {}
+    expect read_papers("new/papers") == example_papers
+
+    write_file("new/papers/tags.txt", example_station)
+    expect run_command("new/papers/tags.txt --out {folder}") == CommandResult {
+      exit_code: 2,
+      stderr: "spares: saving in that folder would overwrite the station file\n",
+    }
+
+    expect read_papers("new/papers") == [example_cards, example_station, example_no_fallback]
+  })
+}
+
 fn read_papers(folder: Str) -> List<Text?> { file_names.map(name => read_file("{folder}/{name}")) }
 
 // Writes next.txt, which is the example after a delivery, and returns the papers for it.
