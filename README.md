@@ -284,6 +284,7 @@ Only tested:
 - **Saving.** In simulated crashes, power cuts and disk faults, each file is left old or new, and
   never in part, and all three are new after an exit code of 0. A run that fails or is killed
   may leave a mix of editions. Two runs at once leave one edition, if the disk has locks.
+  Generated spellings of a folder, such as `papers/.`, all save there.
 - **The other refusals and warnings, and not overwriting the station file,** by examples.
 - **Size.** A station of 1,000 machines, with 100 parts each out of 5,000 kinds, takes two to three
   seconds. Every source is listed, so the papers are far longer if most machines share their parts.

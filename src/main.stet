@@ -45,6 +45,11 @@ fn print_pages(pages: [Page]) -> u8 {
   0
 }
 
+// No name can be added to a Path that ends in "/.", so this turns "papers/." into "papers/".
+fn folder_path(folder: system.Setting) -> Path {
+  if folder.ends_with("/.") { "{folder.join_path("")}" } else { "{folder}" }
+}
+
 fn save_papers(papers: Paperwork, folder: Path, station_file: Path) -> u8 {
   {
     if Document.all.any(
@@ -104,7 +109,7 @@ fn main() -> u8 {
   if options.repair is some(file) { return print_plan(station, edition, file) }
   papers = Paperwork(station, edition)
   match options.out {
-    some(folder) => save_papers(papers, folder.path(), options.station.path())
+    some(folder) => save_papers(papers, folder_path(folder.setting()), options.station.path())
     none => print_pages(Document.all.flat_map(document => document.pages(papers)))
   }
 }

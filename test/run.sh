@@ -11,8 +11,10 @@ expect_exit() {
   [ "$code" = "$expected" ] || { echo "$*: expected exit code $expected, but got $code"; exit 1; }
 }
 
-"$PROGRAM" "$example/station.txt" --out papers
-for name in cards.txt tags.txt no-fallback.txt; do diff "$example/$name" "papers/$name"; done
+for folder in papers new/papers/. ./. "$PWD/whole/./."; do
+  "$PROGRAM" "$example/station.txt" --out "$folder"
+  for name in cards.txt tags.txt no-fallback.txt; do diff "$example/$name" "$folder/$name"; done
+done
 
 # A station file can come through a pipe.
 cat "$example/station.txt" | "$PROGRAM" /dev/stdin > printed
@@ -22,6 +24,7 @@ grep -q 'PARTS WITH NO FALLBACK' printed
 cp "$example/station.txt" papers/cards.txt
 ln -s papers/cards.txt link.txt
 expect_exit 2 "$PROGRAM" link.txt --out papers
+expect_exit 2 "$PROGRAM" link.txt --out papers/.
 diff "$example/station.txt" papers/cards.txt
 
 printf 'station \377\n' > latin1.txt
