@@ -184,7 +184,7 @@ other running machine, whatever the points say. If that's not enough, further do
 above, with the named machine counted as stopped.
 
 If anything is taken from it, it's a donor like any other: it's listed under "Stop", it stays
-stopped, and later repairs may use it. If nothing would be, because it has no useful part or the
+stopped, and later repairs may use it. If nothing would be, as when it has no useful part or the
 shelves cover those that it has, the repair is planned as if the line weren't there.
 
 Naming a machine doesn't override safety. The repair is planned as if the line weren't there if

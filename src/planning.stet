@@ -381,7 +381,8 @@ fn Planner.repair(edit self, job: Job) -> Outcome {
     }))
   }
 
-  // Only a machine that gives a part is stopped.
+  // Every chosen machine should give a part, but that isn't proved, so only those that do are
+  // stopped.
   takings = @take_parts(request, sources, pool)
   drawn_on = Set.of(takings.map(each => each.holder))
   machines = sources
