@@ -87,8 +87,13 @@ still `Drill`, and `Screw # no. 10` is still `Screw`.
 3. Machines that back up a vital service. The one that leaves the highest percentage of its
    tightest vital service's need comes first, and then the one that costs the fewest points.
 
-At the same cost, the part itself comes before a substitute. A machine is never offered if a vital
-service that it supplies would be short with both it and the broken machine stopped.
+A donor is judged with both it and the broken machine stopped, even if the repaired one could then
+carry the load alone. Each ordinary service that the donor supplies costs all its points if it would
+be short, by however little. If a vital service that it supplies would be short, it's never offered,
+and the card names it under "Do not take from".
+
+Percentages are rounded down to whole numbers for ranking. At the same cost, the part itself comes
+before a substitute, and sources that still tie keep the order of the station file.
 
 ## Planning a repair
 
@@ -167,7 +172,8 @@ A repair that no safe set can finish takes nothing and stops nothing, and the ex
 "To be had" is the most of that part that could safely be had if no other were wanted.
 
 With 1,000 machines, a repair takes seconds at most, provided that no more than 16 vital ones hold a
-wanted part or its substitute. Beyond that, each further one may double the time.
+wanted part or its substitute. Beyond that, the plan is still exact, but each further one may double
+the time.
 
 ### Naming a donor
 
@@ -184,8 +190,9 @@ other running machine, whatever the points say. If that's not enough, further do
 above, with the named machine counted as stopped.
 
 If anything is taken from it, it's a donor like any other: it's listed under "Stop", it stays
-stopped, and later repairs may use it. If nothing would be, as when it has no useful part or the
-shelves cover those that it has, the repair is planned as if the line weren't there.
+stopped, and later repairs may use it. If nothing would be, the repair is planned as if the line
+weren't there. That happens if it has no useful part, or if the shelves cover those that it has when
+their spares are [shared out in the card's order](NOTES.md#the-jobs-file-and-the-plan).
 
 Naming a machine doesn't override safety. The repair is planned as if the line weren't there if
 stopping the machine would leave a vital service short, or if no safe set of donors that includes it
@@ -204,6 +211,21 @@ too. Any other named machine gets no such line.
 The line is refused if it names an unknown machine, or one that's under `repair` or `down` anywhere
 in the file. So is a second one in a repair, and one under `down`. A repair with only this line is
 still empty.
+
+## Limits that could hurt you
+
+- **A repair that wants an assembly gets only its listed parts.** If a motor burns out, `1 x Motor`
+  gets you its bearings and whatever else is listed under it, but no motor. List a unit that's
+  swapped whole as a part.
+- **Donors are costed singly,** so two that are free alone can lose an ordinary service together. If
+  either of two washers can do the laundry, a plan may stop both. Read the plan's last lines, and
+  use `borrow from` to [name another donor](#naming-a-donor).
+- **Named machines that are left running are judged one at a time.** Two that lack "Do not stop" may
+  not be safe to stop together, as when Power can spare either of two generators, but not both.
+- **A machine with one `supplies` line gets no warning if another was forgotten.** It may then be
+  offered as a donor, though the forgotten service can't do without it.
+- **Commenting out only a heading gives its lines to the heading above.** A lost depot's stock would
+  then seem to be on the shelf that's listed before it. Comment out the indented lines too.
 
 ## What's proved, and what's tested
 
