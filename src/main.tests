@@ -1,22 +1,9 @@
 // These tests run the real main on a simulated machine.
 import tasks
 import server/scenarios { CommandResult, read_file, run_command, write_file }
-
-const example_station: Str = embed "../example/station.txt"
-const example_cards: Str = embed "../example/cards.txt"
-const example_tags: Str = embed "../example/tags.txt"
-const example_no_fallback: Str = embed "../example/no-fallback.txt"
-const example_jobs: Str = embed "../example/jobs.txt"
-const example_plan: Str = embed "../example/plan.txt"
-
-fn with_tool(scene: fn()) {
-  files: [(Str, [u8])] = [
-    ("station.txt", example_station),
-    ("jobs.txt", example_jobs),
-    ("bad.txt", "machine Pump\n  supplies 1 to Tea\n"),
-    ("old/tags.txt", "old tags"),
-  ]
-  scenarios.run(main, autostart: false, files: files, scene)
+import ./harness {
+  banner, example_cards, example_jobs, example_no_fallback, example_plan, example_station,
+  example_tags, file_names, printed, read_papers, with_tool,
 }
 
 test "prints the example's papers" with scenarios {
@@ -74,8 +61,6 @@ test "old tags are cleared when there are no donors, but kept when the file has 
   })
 }
 
-const file_names: [Str] = ["cards.txt", "tags.txt", "no-fallback.txt"]
-
 test "the station file is never overwritten" with scenarios {
   with_tool(() => {
     name = each(file_names)
@@ -118,8 +103,6 @@ test "every way to write a folder saves there, and never over the station file" 
     expect read_papers("new/papers") == [example_cards, example_station, example_no_fallback]
   })
 }
-
-fn read_papers(folder: Str) -> List<Text?> { file_names.map(name => read_file("{folder}/{name}")) }
 
 // Writes next.txt, which is the example after a delivery, and returns the papers for it.
 fn restock() -> List<Text?> {
@@ -213,17 +196,13 @@ test "a number after a lone # is refused, and no papers are printed or saved" wi
   })
 }
 
-fn banner(title: Str, edition: Str) -> Text {
-  "{"=".repeat(78)}\n{title}\nEdition {edition}\n{"=".repeat(78)}\n"
-}
-
 // Returns what's printed for a station whose one machine is a generator.
 fn generator_papers(name: Str, edition: Str, entries: Str, no_fallback: Str) -> Text {
-  banner("REPAIR CARD: {name}", edition)
+  banner("REPAIR CARD: {name}", "Edition {edition}")
     + "Without this machine, Power has 0 kW and needs 60.\n"
     + "Use the first source that still has the part. Borrow from only one machine,\n"
     + "and read its tag first: this card assumes that all the others are running.\n"
-    + "\n{entries}\n\u{c}\n{banner("PARTS WITH NO FALLBACK", edition)}{no_fallback}\n"
+    + "\n{entries}\n\u{c}\n{banner("PARTS WITH NO FALLBACK", "Edition {edition}")}{no_fallback}\n"
 }
 
 const some_lack_sources: Str =
@@ -410,11 +389,8 @@ test "a forgotten supplies line gets a warning, and the same papers or plan" wit
       With all these machines stopped:
         Power has 0 kW and needs 60 - VITAL AND SHORT
       """
-    rule = "=".repeat(78)
-    expect run_command("station.txt --repair jobs.txt") == CommandResult {
-      stdout: "{rule}\nREPAIR PLAN\nKestrel Ridge, edition 98dd576a\n{rule}\n{plan}\n",
-      stderr,
-    }
+    expect run_command("station.txt --repair jobs.txt")
+      == CommandResult { ..printed("Kestrel Ridge, edition 98dd576a", plan), stderr }
 
     expect run_command("station.txt --out papers") == CommandResult { stderr }
     papers = read_papers("papers").map(saved => saved else panic("all three are saved"))

@@ -1,21 +1,7 @@
 // Whole repairs that were worked out by hand, run through the real main.
 import crc
-import server/scenarios { CommandResult, run_command }
-import ./main
-
-// Each file gets a final line break, which counts toward the station's edition.
-fn expect_result(station: Str, jobs: Str, expected: CommandResult) {
-  (station_file, jobs_file) = ("{station}\n", "{jobs}\n")
-  files: [(Str, [u8])] = [("station.txt", station_file), ("jobs.txt", jobs_file)]
-  scenarios.run(main.main, autostart: false, files: files, () => {
-    expect run_command("station.txt --repair jobs.txt") == expected
-  })
-}
-
-fn printed(subtitle: Str, plan: Str) -> CommandResult {
-  rule = "=".repeat(78)
-  CommandResult { stdout: "{rule}\nREPAIR PLAN\n{subtitle}\n{rule}\n{plan}\n" }
-}
+import server/scenarios { CommandResult }
+import ./harness { example_station, expect_repair, printed }
 
 const cape_harrow: Str = """
   station Cape Harrow
@@ -77,7 +63,7 @@ test "two cheap donors are stopped in place of one dear one" with scenarios {
       Laundry has 0 and needs 1 - short
       Workshop air has 0 and needs 1 - short
     """
-  expect_result(cape_harrow, jobs, printed("Cape Harrow, edition 88b33107", plan))
+  expect_repair(cape_harrow, jobs, printed("Cape Harrow, edition 88b33107", plan))
 }
 
 test "a repair that can't be finished leaves its spares for the next" with scenarios {
@@ -125,7 +111,7 @@ test "a repair that can't be finished leaves its spares for the next" with scena
       Power has 150 kW and needs 100
       Drinking water has 0 L/day and needs 600 - VITAL AND SHORT
     """
-  expect_result(station, jobs, printed("Edition 4c59bb8e", plan))
+  expect_repair(station, jobs, printed("Edition 4c59bb8e", plan))
 }
 
 test "a cheap donor isn't stopped if a dearer one is needed and has enough" with scenarios {
@@ -166,7 +152,7 @@ test "a cheap donor isn't stopped if a dearer one is needed and has enough" with
       Heat has 0 kW and needs 90 - VITAL AND SHORT
       Workshop air has 0 and needs 1 - short
     """
-  expect_result(station, jobs, printed("Edition b027ccdf", plan))
+  expect_repair(station, jobs, printed("Edition b027ccdf", plan))
 }
 
 test "a machine that's down gives up the parts that haven't failed" with scenarios {
@@ -210,7 +196,7 @@ test "a machine that's down gives up the parts that haven't failed" with scenari
       Heat has 70 kW and needs 90 - VITAL AND SHORT
       Sauna has 0 and needs 1 - short
     """
-  expect_result(station, jobs, printed("Edition 989167dd", plan))
+  expect_repair(station, jobs, printed("Edition 989167dd", plan))
 }
 
 test "one vital donor is stopped in place of two" with scenarios {
@@ -252,7 +238,7 @@ test "one vital donor is stopped in place of two" with scenarios {
       Drinking water has 0 L/day and needs 600 - VITAL AND SHORT
       Heat has 100 kW and needs 90
     """
-  expect_result(station, jobs, printed("Edition 89f57d94", plan))
+  expect_repair(station, jobs, printed("Edition 89f57d94", plan))
 }
 
 test "a spare is kept back for the part that has no other" with scenarios {
@@ -296,7 +282,7 @@ test "a spare is kept back for the part that has no other" with scenarios {
       Power has 0 kW and needs 60 - VITAL AND SHORT
       Laundry has 0 and needs 1 - short
     """
-  expect_result(station, jobs, printed("Edition 6068ac72", plan))
+  expect_repair(station, jobs, printed("Edition 6068ac72", plan))
 }
 
 test "a later repair uses what an earlier one left, and its donor" with scenarios {
@@ -352,13 +338,13 @@ test "a later repair uses what an earlier one left, and its donor" with scenario
       Heat has 0 kW and needs 90 - VITAL AND SHORT
       Workshop air has 0 and needs 1 - short
     """
-  expect_result(station, jobs, printed("Edition a26ee572", plan))
+  expect_repair(station, jobs, printed("Edition a26ee572", plan))
 }
 
 test "more of a part than is fitted is refused, counting those in an assembly" with scenarios {
   stderr = "jobs.txt:3: this makes 5 of \"Bearing 6204\", but Melt pump has 4\n"
   jobs = "repair Melt pump\n  1 x Motor\n  3 x Bearing 6204"
-  expect_result(cape_harrow, jobs, CommandResult { exit_code: 1, stderr })
+  expect_repair(cape_harrow, jobs, CommandResult { exit_code: 1, stderr })
 }
 
 test "long lines wrap as on the other pages" with scenarios {
@@ -398,7 +384,7 @@ test "long lines wrap as on the other pages" with scenarios {
   })
 
   expected = CommandResult { ..printed("Edition {edition}", plan), stderr: warnings.join("") }
-  expect_result(station, "down Sled\nrepair {name}\n 2 x Seal", expected)
+  expect_repair(station, "down Sled\nrepair {name}\n 2 x Seal", expected)
 }
 
 const three_boilers: Str = """
@@ -467,7 +453,7 @@ test "a named donor is stopped in place of cheaper ones" with scenarios {
       Drinking water has 0 L/day and needs 1200 - VITAL AND SHORT
       Workshop air has 0 and needs 1 - short
     """
-  expect_result(three_boilers, jobs, printed("Cape Harrow, edition 363281ce", plan))
+  expect_repair(three_boilers, jobs, printed("Cape Harrow, edition 363281ce", plan))
 }
 
 test "a named donor keeps running if the shelves are enough" with scenarios {
@@ -482,7 +468,7 @@ test "a named donor keeps running if the shelves are enough" with scenarios {
     With all these machines stopped:
       Drinking water has 0 L/day and needs 1200 - VITAL AND SHORT
     """
-  expect_result(three_boilers, jobs, printed("Cape Harrow, edition 363281ce", plan))
+  expect_repair(three_boilers, jobs, printed("Cape Harrow, edition 363281ce", plan))
 }
 
 test "further donors are chosen with the named one counted as stopped" with scenarios {
@@ -543,7 +529,7 @@ test "further donors are chosen with the named one counted as stopped" with scen
       Baking has 0 and needs 1 - short
       Snow clearing has 0 and needs 1 - short
     """
-  expect_result(station, jobs, printed("Edition 6bf06713", plan))
+  expect_repair(station, jobs, printed("Edition 6bf06713", plan))
 }
 
 test "a named vital donor stays stopped, and a later repair uses it" with scenarios {
@@ -575,7 +561,7 @@ test "a named vital donor stays stopped, and a later repair uses it" with scenar
       Drinking water has 0 L/day and needs 1200 - VITAL AND SHORT
       Heat has 100 kW and needs 90
     """
-  expect_result(three_boilers, jobs, printed("Cape Harrow, edition 363281ce", plan))
+  expect_repair(three_boilers, jobs, printed("Cape Harrow, edition 363281ce", plan))
 }
 
 test "a named machine keeps running if only other donors have what's lacking" with scenarios {
@@ -594,7 +580,7 @@ test "a named machine keeps running if only other donors have what's lacking" wi
       Drinking water has 0 L/day and needs 1200 - VITAL AND SHORT
       Laundry has 0 and needs 1 - short
     """
-  expect_result(three_boilers, jobs, printed("Cape Harrow, edition 363281ce", plan))
+  expect_repair(three_boilers, jobs, printed("Cape Harrow, edition 363281ce", plan))
 }
 
 test "naming a machine that has no useful part doesn't cost the station a service" with scenarios {
@@ -634,7 +620,7 @@ test "naming a machine that has no useful part doesn't cost the station a servic
       Drinking water has 0 L/day and needs 600 - VITAL AND SHORT
       Laundry has 1 and needs 1
     """
-  expect_result(station, jobs, printed("Edition 6bbdec3b", plan))
+  expect_repair(station, jobs, printed("Edition 6bbdec3b", plan))
 }
 
 test "a repair that can't be finished doesn't stop its named donor" with scenarios {
@@ -665,23 +651,21 @@ test "a repair that can't be finished doesn't stop its named donor" with scenari
       Heat has 200 kW and needs 90
       Baking has 0 and needs 1 - short
     """
-  expect_result(three_boilers, jobs, printed("Cape Harrow, edition 363281ce", plan))
+  expect_repair(three_boilers, jobs, printed("Cape Harrow, edition 363281ce", plan))
 }
 
 test "naming a machine that's down is refused" with scenarios {
   jobs = "repair Melt pump\n  3 x Bearing 6204\n  borrow from Compressor\ndown Compressor"
   stderr =
     "jobs.txt:3: only a running machine can be named here, and \"Compressor\" is listed on line 4\n"
-  expect_result(three_boilers, jobs, CommandResult { exit_code: 1, stderr })
+  expect_repair(three_boilers, jobs, CommandResult { exit_code: 1, stderr })
 }
 
 test "a second borrow from line is refused" with scenarios {
   jobs = "repair Melt pump\n  borrow from Compressor\n  4 x Bearing 6204\n  borrow from Washer"
   stderr = "jobs.txt:4: this repair already has a borrow from line\n"
-  expect_result(three_boilers, jobs, CommandResult { exit_code: 1, stderr })
+  expect_repair(three_boilers, jobs, CommandResult { exit_code: 1, stderr })
 }
-
-const example_station: Str = embed "../example/station.txt"
 
 test "a named machine that's the last generator running gets Do not stop" with scenarios {
   jobs = "repair Generator 1\n  3 x Injector\n  borrow from Generator 2"
@@ -696,7 +680,7 @@ test "a named machine that's the last generator running gets Do not stop" with s
     With all these machines stopped:
       Power has 80 kW and needs 60
     """
-  expect_result(example_station.trim_end(), jobs, printed("Kestrel Ridge, edition 0f12a01c", plan))
+  expect_repair(example_station.trim_end(), jobs, printed("Kestrel Ridge, edition 0f12a01c", plan))
 }
 
 const three_generators: Str = """
@@ -760,7 +744,7 @@ test "a named machine gives way to a donor that it then has to cover for" with s
       Power has 160 kW and needs 110
       Heat has 60 kW and needs 50
     """
-  expect_result(three_generators, jobs, printed("Edition 74ec2ed4", plan))
+  expect_repair(three_generators, jobs, printed("Edition 74ec2ed4", plan))
 }
 
 test "Do not stop counts a later repair's donors, even if shelves finish this one" with scenarios {
@@ -791,7 +775,7 @@ test "Do not stop counts a later repair's donors, even if shelves finish this on
       Heat has 60 kW and needs 50
       Ventilation has 2 and needs 1
     """
-  expect_result(three_generators, jobs, printed("Edition 74ec2ed4", plan))
+  expect_repair(three_generators, jobs, printed("Edition 74ec2ed4", plan))
 }
 
 test "Do not stop wraps, and lists just the vital services left short, in the file's order"
@@ -843,5 +827,5 @@ test "Do not stop wraps, and lists just the vital services left short, in the fi
     """
   edition = crc.crc32(0, "{station}\n").hex(8)
   jobs = "repair Pump\n 1 x Seal\n borrow from boiler"
-  expect_result(station, jobs, printed("Edition {edition}", plan))
+  expect_repair(station, jobs, printed("Edition {edition}", plan))
 }
