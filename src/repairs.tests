@@ -1,7 +1,7 @@
-// Whole repairs that were worked out by hand, run through the real main.
+// Repairs that name no donor, worked out by hand and run through the real main.
 import crc
 import server/scenarios { CommandResult }
-import ./harness { example_station, expect_repair, printed }
+import ./harness { expect_repair, printed }
 
 const cape_harrow: Str = """
   station Cape Harrow
@@ -66,54 +66,6 @@ test "two cheap donors are stopped in place of one dear one" with scenarios {
   expect_repair(cape_harrow, jobs, printed("Cape Harrow, edition 88b33107", plan))
 }
 
-test "a repair that can't be finished leaves its spares for the next" with scenarios {
-  station = """
-    service Power
-      vital
-      needs 100 kW
-    service Drinking water
-      vital
-      needs 600 L/day
-    machine Generator 1
-      supplies 50 to Power
-      4 x Injector
-      1 x Belt A42
-    machine Generator 2
-      supplies 50 to Power
-      2 x Injector
-    machine Generator 3
-      supplies 50 to Power
-      2 x Injector
-    machine Generator 4
-      supplies 50 to Power
-      2 x Injector
-    machine Melt pump
-      supplies 900 to Drinking water
-      1 x Belt A42
-    shelf Store
-      1 x Injector
-      1 x Belt A42
-    """
-  jobs = "repair Generator 1\n  4 x Injector\n  1 x Belt A42\nrepair Melt pump\n  1 x Belt A42"
-  plan = """
-    Out of action: Generator 1, Melt pump
-
-    Repair Generator 1
-      CANNOT BE FINISHED. Take nothing for it.
-      Belt A42 - wanted: 1, to be had: 1
-      Injector - wanted: 4, to be had: 3
-
-    Repair Melt pump
-      Belt A42 - wanted: 1
-        Shelf: take 1 from Store
-
-    With all these machines stopped:
-      Power has 150 kW and needs 100
-      Drinking water has 0 L/day and needs 600 - VITAL AND SHORT
-    """
-  expect_repair(station, jobs, printed("Edition 4c59bb8e", plan))
-}
-
 test "a cheap donor isn't stopped if a dearer one is needed and has enough" with scenarios {
   station = """
     service Heat
@@ -153,6 +105,48 @@ test "a cheap donor isn't stopped if a dearer one is needed and has enough" with
       Workshop air has 0 and needs 1 - short
     """
   expect_repair(station, jobs, printed("Edition b027ccdf", plan))
+}
+
+test "one vital donor is stopped in place of two" with scenarios {
+  station = """
+    service Drinking water
+      vital
+      needs 600 L/day
+    service Heat
+      vital
+      needs 90 kW
+    machine Melt pump
+      supplies 900 to Drinking water
+      1 x Bearing 6204
+      1 x Capacitor
+    machine Heater
+      supplies 30 to Heat
+      1 x Bearing 6204
+    machine Boiler 1
+      supplies 70 to Heat
+      1 x Bearing 6204
+      1 x Capacitor
+    machine Boiler 2
+      supplies 70 to Heat
+      1 x Bearing 6204
+      1 x Capacitor
+    """
+  jobs = "repair Melt pump\n  1 x Bearing 6204\n  1 x Capacitor"
+  plan = """
+    Out of action: Melt pump
+
+    Repair Melt pump
+      Stop: Boiler 1
+      Bearing 6204 - wanted: 1
+        Borrow: take 1 from Boiler 1
+      Capacitor - wanted: 1
+        Borrow: take 1 from Boiler 1
+
+    With all these machines stopped:
+      Drinking water has 0 L/day and needs 600 - VITAL AND SHORT
+      Heat has 100 kW and needs 90
+    """
+  expect_repair(station, jobs, printed("Edition 89f57d94", plan))
 }
 
 test "a machine that's down gives up the parts that haven't failed" with scenarios {
@@ -197,48 +191,6 @@ test "a machine that's down gives up the parts that haven't failed" with scenari
       Sauna has 0 and needs 1 - short
     """
   expect_repair(station, jobs, printed("Edition 989167dd", plan))
-}
-
-test "one vital donor is stopped in place of two" with scenarios {
-  station = """
-    service Drinking water
-      vital
-      needs 600 L/day
-    service Heat
-      vital
-      needs 90 kW
-    machine Melt pump
-      supplies 900 to Drinking water
-      1 x Bearing 6204
-      1 x Capacitor
-    machine Heater
-      supplies 30 to Heat
-      1 x Bearing 6204
-    machine Boiler 1
-      supplies 70 to Heat
-      1 x Bearing 6204
-      1 x Capacitor
-    machine Boiler 2
-      supplies 70 to Heat
-      1 x Bearing 6204
-      1 x Capacitor
-    """
-  jobs = "repair Melt pump\n  1 x Bearing 6204\n  1 x Capacitor"
-  plan = """
-    Out of action: Melt pump
-
-    Repair Melt pump
-      Stop: Boiler 1
-      Bearing 6204 - wanted: 1
-        Borrow: take 1 from Boiler 1
-      Capacitor - wanted: 1
-        Borrow: take 1 from Boiler 1
-
-    With all these machines stopped:
-      Drinking water has 0 L/day and needs 600 - VITAL AND SHORT
-      Heat has 100 kW and needs 90
-    """
-  expect_repair(station, jobs, printed("Edition 89f57d94", plan))
 }
 
 test "a spare is kept back for the part that has no other" with scenarios {
@@ -341,6 +293,54 @@ test "a later repair uses what an earlier one left, and its donor" with scenario
   expect_repair(station, jobs, printed("Edition a26ee572", plan))
 }
 
+test "a repair that can't be finished leaves its spares for the next" with scenarios {
+  station = """
+    service Power
+      vital
+      needs 100 kW
+    service Drinking water
+      vital
+      needs 600 L/day
+    machine Generator 1
+      supplies 50 to Power
+      4 x Injector
+      1 x Belt A42
+    machine Generator 2
+      supplies 50 to Power
+      2 x Injector
+    machine Generator 3
+      supplies 50 to Power
+      2 x Injector
+    machine Generator 4
+      supplies 50 to Power
+      2 x Injector
+    machine Melt pump
+      supplies 900 to Drinking water
+      1 x Belt A42
+    shelf Store
+      1 x Injector
+      1 x Belt A42
+    """
+  jobs = "repair Generator 1\n  4 x Injector\n  1 x Belt A42\nrepair Melt pump\n  1 x Belt A42"
+  plan = """
+    Out of action: Generator 1, Melt pump
+
+    Repair Generator 1
+      CANNOT BE FINISHED. Take nothing for it.
+      Belt A42 - wanted: 1, to be had: 1
+      Injector - wanted: 4, to be had: 3
+
+    Repair Melt pump
+      Belt A42 - wanted: 1
+        Shelf: take 1 from Store
+
+    With all these machines stopped:
+      Power has 150 kW and needs 100
+      Drinking water has 0 L/day and needs 600 - VITAL AND SHORT
+    """
+  expect_repair(station, jobs, printed("Edition 4c59bb8e", plan))
+}
+
 test "more of a part than is fitted is refused, counting those in an assembly" with scenarios {
   stderr = "jobs.txt:3: this makes 5 of \"Bearing 6204\", but Melt pump has 4\n"
   jobs = "repair Melt pump\n  1 x Motor\n  3 x Bearing 6204"
@@ -385,447 +385,4 @@ test "long lines wrap as on the other pages" with scenarios {
 
   expected = CommandResult { ..printed("Edition {edition}", plan), stderr: warnings.join("") }
   expect_repair(station, "down Sled\nrepair {name}\n 2 x Seal", expected)
-}
-
-const three_boilers: Str = """
-  station Cape Harrow
-  service Drinking water
-    vital
-    needs 1200 L/day
-  service Heat
-    vital
-    needs 90 kW
-  service Laundry
-    needs 1
-    costs 3
-  service Baking
-    needs 1
-    costs 2
-  service Workshop air
-    needs 1
-    costs 5
-  machine Melt pump
-    location Tank room
-    supplies 1500 to Drinking water
-    4 x Bearing 6204
-    1 x Shaft seal
-    1 x Level switch
-  machine Boiler 1
-    supplies 100 to Heat
-    2 x Bearing 6204
-    1 x Nozzle
-  machine Boiler 2
-    supplies 100 to Heat
-    2 x Bearing 6204
-    1 x Nozzle
-  machine Boiler 3
-    location Emergency hut
-    supplies 100 to Heat
-    2 x Bearing 6204
-    1 x Nozzle
-  machine Washer
-    supplies 1 to Laundry
-    1 x Bearing 6204
-    1 x Level switch
-  machine Mixer
-    supplies 1 to Baking
-    1 x Bearing 6204
-  machine Compressor
-    location Workshop
-    supplies 1 to Workshop air
-    2 x Bearing 6204
-  shelf Main store
-    1 x Bearing 6204
-  """
-
-test "a named donor is stopped in place of cheaper ones" with scenarios {
-  jobs = "repair Melt pump\n  3 x Bearing 6204\n  borrow from Compressor"
-  plan = """
-    Out of action: Melt pump
-
-    Repair Melt pump (Tank room)
-      Stop: Compressor
-      Bearing 6204 - wanted: 3
-        Shelf: take 1 from Main store
-        Borrow: take 2 from Compressor (Workshop)
-
-    With all these machines stopped:
-      Drinking water has 0 L/day and needs 1200 - VITAL AND SHORT
-      Workshop air has 0 and needs 1 - short
-    """
-  expect_repair(three_boilers, jobs, printed("Cape Harrow, edition 363281ce", plan))
-}
-
-test "a named donor keeps running if the shelves are enough" with scenarios {
-  jobs = "repair Melt pump\n  borrow from Compressor\n  1 x Bearing 6204"
-  plan = """
-    Out of action: Melt pump
-
-    Repair Melt pump (Tank room)
-      Bearing 6204 - wanted: 1
-        Shelf: take 1 from Main store
-
-    With all these machines stopped:
-      Drinking water has 0 L/day and needs 1200 - VITAL AND SHORT
-    """
-  expect_repair(three_boilers, jobs, printed("Cape Harrow, edition 363281ce", plan))
-}
-
-test "further donors are chosen with the named one counted as stopped" with scenarios {
-  station = """
-    service Drinking water
-      vital
-      needs 600 L/day
-    service Laundry
-      needs 1
-      costs 3
-    service Baking
-      needs 1
-      costs 2
-    service Snow clearing
-      needs 1
-      costs 8
-    machine Melt pump
-      supplies 900 to Drinking water
-      3 x Bearing 6204
-    machine Mixer
-      supplies 1 to Baking
-      2 x Bearing 6204
-    machine Washer 1
-      supplies 1 to Laundry
-      2 x Bearing 6204
-    machine Washer 2
-      supplies 1 to Laundry
-      1 x Bearing 6204 sealed
-    machine Snow blower
-      supplies 1 to Snow clearing
-      2 x Bearing 6204 sealed
-    substitute Bearing 6204 sealed
-      replaces Bearing 6204
-    """
-  jobs = """
-    repair Melt pump
-      2 x Bearing 6204
-      borrow from washer  2   # due for an overhaul
-      1 x Bearing 6204
-    down Snow blower
-      1 x Bearing 6204 sealed
-    """
-  plan = """
-    Out of action: Melt pump, Snow blower
-
-    Repair Melt pump
-      Stop: Mixer, Washer 2
-      Bearing 6204 - wanted: 3
-        Borrow: take 1 from Snow blower
-          Substitute: Bearing 6204 sealed
-        Borrow: take 1 from Washer 2
-          Substitute: Bearing 6204 sealed
-        Borrow: take 1 from Mixer
-
-    With all these machines stopped:
-      Drinking water has 0 L/day and needs 600 - VITAL AND SHORT
-      Laundry has 1 and needs 1
-      Baking has 0 and needs 1 - short
-      Snow clearing has 0 and needs 1 - short
-    """
-  expect_repair(station, jobs, printed("Edition 6bf06713", plan))
-}
-
-test "a named vital donor stays stopped, and a later repair uses it" with scenarios {
-  jobs = """
-    repair Melt pump
-      2 x Bearing 6204
-      borrow from Boiler 3
-    repair Boiler 1
-      1 x Bearing 6204
-      1 x Nozzle
-      borrow from Boiler 3
-    """
-  plan = """
-    Out of action: Melt pump, Boiler 1
-
-    Repair Melt pump (Tank room)
-      Stop: Boiler 3
-      Bearing 6204 - wanted: 2
-        Shelf: take 1 from Main store
-        Borrow: take 1 from Boiler 3 (Emergency hut)
-
-    Repair Boiler 1
-      Bearing 6204 - wanted: 1
-        Borrow: take 1 from Boiler 3 (Emergency hut)
-      Nozzle - wanted: 1
-        Borrow: take 1 from Boiler 3 (Emergency hut)
-
-    With all these machines stopped:
-      Drinking water has 0 L/day and needs 1200 - VITAL AND SHORT
-      Heat has 100 kW and needs 90
-    """
-  expect_repair(three_boilers, jobs, printed("Cape Harrow, edition 363281ce", plan))
-}
-
-test "a named machine keeps running if only other donors have what's lacking" with scenarios {
-  jobs = "repair Melt pump\n  1 x Bearing 6204\n  1 x Level switch\n  borrow from Compressor"
-  plan = """
-    Out of action: Melt pump
-
-    Repair Melt pump (Tank room)
-      Stop: Washer
-      Bearing 6204 - wanted: 1
-        Shelf: take 1 from Main store
-      Level switch - wanted: 1
-        Borrow: take 1 from Washer
-
-    With all these machines stopped:
-      Drinking water has 0 L/day and needs 1200 - VITAL AND SHORT
-      Laundry has 0 and needs 1 - short
-    """
-  expect_repair(three_boilers, jobs, printed("Cape Harrow, edition 363281ce", plan))
-}
-
-test "naming a machine that has no useful part doesn't cost the station a service" with scenarios {
-  station = """
-    service Drinking water
-      vital
-      needs 600 L/day
-    service Laundry
-      needs 1
-      costs 9
-    service Workshop air
-      needs 1
-      costs 5
-    machine Melt pump
-      supplies 900 to Drinking water
-      2 x Bearing 6204
-    machine Washer 1
-      supplies 1 to Laundry
-      1 x Belt A42
-    machine Washer 2
-      supplies 1 to Laundry
-      1 x Bearing 6204
-    machine Compressor
-      supplies 1 to Workshop air
-      1 x Bearing 6204
-    """
-  jobs = "repair Melt pump\n  1 x Bearing 6204\n  borrow from Washer 1"
-  plan = """
-    Out of action: Melt pump
-
-    Repair Melt pump
-      Stop: Washer 2
-      Bearing 6204 - wanted: 1
-        Borrow: take 1 from Washer 2
-
-    With all these machines stopped:
-      Drinking water has 0 L/day and needs 600 - VITAL AND SHORT
-      Laundry has 1 and needs 1
-    """
-  expect_repair(station, jobs, printed("Edition 6bbdec3b", plan))
-}
-
-test "a repair that can't be finished doesn't stop its named donor" with scenarios {
-  jobs = """
-    repair Melt pump
-      3 x Bearing 6204
-      1 x Shaft seal
-      borrow from Compressor
-    repair Boiler 1
-      2 x Bearing 6204
-    """
-  plan = """
-    Out of action: Melt pump, Boiler 1
-
-    Repair Melt pump (Tank room)
-      CANNOT BE FINISHED. Take nothing for it.
-      Bearing 6204 - wanted: 3, to be had: 3
-      Shaft seal - wanted: 1, to be had: 0
-
-    Repair Boiler 1
-      Stop: Mixer
-      Bearing 6204 - wanted: 2
-        Shelf: take 1 from Main store
-        Borrow: take 1 from Mixer
-
-    With all these machines stopped:
-      Drinking water has 0 L/day and needs 1200 - VITAL AND SHORT
-      Heat has 200 kW and needs 90
-      Baking has 0 and needs 1 - short
-    """
-  expect_repair(three_boilers, jobs, printed("Cape Harrow, edition 363281ce", plan))
-}
-
-test "naming a machine that's down is refused" with scenarios {
-  jobs = "repair Melt pump\n  3 x Bearing 6204\n  borrow from Compressor\ndown Compressor"
-  stderr =
-    "jobs.txt:3: only a running machine can be named here, and \"Compressor\" is listed on line 4\n"
-  expect_repair(three_boilers, jobs, CommandResult { exit_code: 1, stderr })
-}
-
-test "a second borrow from line is refused" with scenarios {
-  jobs = "repair Melt pump\n  borrow from Compressor\n  4 x Bearing 6204\n  borrow from Washer"
-  stderr = "jobs.txt:4: this repair already has a borrow from line\n"
-  expect_repair(three_boilers, jobs, CommandResult { exit_code: 1, stderr })
-}
-
-test "a named machine that's the last generator running gets Do not stop" with scenarios {
-  jobs = "repair Generator 1\n  3 x Injector\n  borrow from Generator 2"
-  plan = """
-    Out of action: Generator 1
-
-    Repair Generator 1 (Powerhouse)
-      Do not stop: Generator 2 (needed for Power)
-      CANNOT BE FINISHED. Take nothing for it.
-      Injector - wanted: 3, to be had: 0
-
-    With all these machines stopped:
-      Power has 80 kW and needs 60
-    """
-  expect_repair(example_station.trim_end(), jobs, printed("Kestrel Ridge, edition 0f12a01c", plan))
-}
-
-const three_generators: Str = """
-  service Drinking water
-    vital
-    needs 600 L/day
-  service Power
-    vital
-    needs 110 kW
-  service Heat
-    vital
-    needs 50 kW
-  service Ventilation
-    vital
-    needs 1
-  machine Melt pump
-    supplies 900 to Drinking water
-    2 x Bearing 6204
-    1 x Belt A42
-  machine Generator 1
-    supplies 80 to Power
-    supplies 30 to Heat
-    1 x Belt A42
-  machine Generator 2
-    supplies 80 to Power
-    supplies 30 to Heat
-    2 x Bearing 6204
-  machine Generator 3
-    supplies 80 to Power
-    supplies 30 to Heat
-    1 x Injector
-  machine Fan 1
-    supplies 1 to Ventilation
-    1 x Bearing 6204
-  machine Fan 2
-    supplies 1 to Ventilation
-    1 x Bearing 6204
-  machine Fan 3
-    supplies 1 to Ventilation
-    1 x Capacitor
-  shelf Main store
-    1 x Belt A42
-    1 x Capacitor
-  """
-
-test "a named machine gives way to a donor that it then has to cover for" with scenarios {
-  jobs = "repair Melt pump\n  2 x Bearing 6204\n  1 x Belt A42\n  borrow from Generator 1"
-  plan = """
-    Out of action: Melt pump
-
-    Repair Melt pump
-      Do not stop: Generator 1 (needed for Power and Heat)
-      Stop: Generator 2
-      Bearing 6204 - wanted: 2
-        Borrow: take 2 from Generator 2
-      Belt A42 - wanted: 1
-        Shelf: take 1 from Main store
-
-    With all these machines stopped:
-      Drinking water has 0 L/day and needs 600 - VITAL AND SHORT
-      Power has 160 kW and needs 110
-      Heat has 60 kW and needs 50
-    """
-  expect_repair(three_generators, jobs, printed("Edition 74ec2ed4", plan))
-}
-
-test "Do not stop counts a later repair's donors, even if shelves finish this one" with scenarios {
-  jobs = """
-    repair Fan 3
-      1 x Capacitor
-      borrow from Generator 3
-    repair Melt pump
-      2 x Bearing 6204
-      borrow from Generator 2
-    """
-  plan = """
-    Out of action: Melt pump, Fan 3
-
-    Repair Fan 3
-      Do not stop: Generator 3 (needed for Power and Heat)
-      Capacitor - wanted: 1
-        Shelf: take 1 from Main store
-
-    Repair Melt pump
-      Stop: Generator 2
-      Bearing 6204 - wanted: 2
-        Borrow: take 2 from Generator 2
-
-    With all these machines stopped:
-      Drinking water has 0 L/day and needs 600 - VITAL AND SHORT
-      Power has 160 kW and needs 110
-      Heat has 60 kW and needs 50
-      Ventilation has 2 and needs 1
-    """
-  expect_repair(three_generators, jobs, printed("Edition 74ec2ed4", plan))
-}
-
-test "Do not stop wraps, and lists just the vital services left short, in the file's order"
-    with scenarios {
-  station = """
-    service Water for the main building
-      vital
-      needs 1
-    service Sauna
-      costs 9
-      needs 1
-    service Air
-      vital
-      needs 1
-    service Heat for the sleeping quarters
-      vital
-      needs 1
-    service Fire main
-      vital
-      needs 2
-    machine Pump
-      supplies 1 to Water for the main building
-      1 x Seal
-    machine Fan
-      supplies 1 to Air
-      1 x Belt
-    machine Boiler
-      location Cellar
-      supplies 2 to Fire main
-      supplies 1 to Heat for the sleeping quarters
-      supplies 1 to Air
-      supplies 1 to Sauna
-      supplies 1 to Water for the main building
-      1 x Nozzle
-    shelf Store
-      1 x Seal
-    """
-  plan = """
-    Out of action: Pump
-
-    Repair Pump
-      Do not stop: Boiler (needed for Water for the main building and Heat for the
-      sleeping quarters and Fire main)
-      Seal - wanted: 1
-        Shelf: take 1 from Store
-
-    With all these machines stopped:
-      Water for the main building has 1 and needs 1
-    """
-  edition = crc.crc32(0, "{station}\n").hex(8)
-  jobs = "repair Pump\n 1 x Seal\n borrow from boiler"
-  expect_repair(station, jobs, printed("Edition {edition}", plan))
 }
