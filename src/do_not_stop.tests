@@ -1,4 +1,4 @@
-// Plans that say "Do not stop", worked out by hand and run through the real main.
+// When a plan says "Do not stop", worked out by hand and run through the real main.
 import crc
 import server/scenarios
 import ./harness { example_station, expect_repair, printed }
@@ -164,4 +164,58 @@ test "Do not stop wraps, and lists just the vital services left short, in the fi
   edition = crc.crc32(0, "{station}\n").hex(8)
   jobs = "repair Pump\n 1 x Seal\n borrow from boiler"
   expect_repair(station, jobs, printed("Edition {edition}", plan))
+}
+
+test "named machines are judged one at a time, so neither of two twins gets the line"
+    with scenarios {
+  station = """
+    service Drinking water
+      vital
+      needs 600 L/day
+    service Heat
+      vital
+      needs 90 kW
+    service Power
+      vital
+      needs 60 kW
+    machine Melt pump
+      supplies 900 to Drinking water
+      1 x Seal
+    machine Boiler
+      supplies 100 to Heat
+      1 x Nozzle
+    machine Generator 1
+      supplies 60 to Power
+      4 x Injector
+    machine Generator 2
+      supplies 60 to Power
+      4 x Injector
+    shelf Main store
+      1 x Seal
+      1 x Nozzle
+    """
+  jobs = """
+    repair Melt pump
+      1 x Seal
+      borrow from Generator 1
+    repair Boiler
+      1 x Nozzle
+      borrow from Generator 2
+    """
+  plan = """
+    Out of action: Melt pump, Boiler
+
+    Repair Melt pump
+      Seal - wanted: 1
+        Shelf: take 1 from Main store
+
+    Repair Boiler
+      Nozzle - wanted: 1
+        Shelf: take 1 from Main store
+
+    With all these machines stopped:
+      Drinking water has 0 L/day and needs 600 - VITAL AND SHORT
+      Heat has 0 kW and needs 90 - VITAL AND SHORT
+    """
+  expect_repair(station, jobs, printed("Edition 4de56645", plan))
 }

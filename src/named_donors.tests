@@ -132,6 +132,62 @@ test "further donors are chosen with the named one counted as stopped" with scen
   expect_repair(station, jobs, printed("Edition 6bf06713", plan))
 }
 
+// The cork could have been the gasket, which would have left the packing for the seal.
+test "if a donor is needed anyway, the shelves aren't shared out to spare a named one"
+    with scenarios {
+  station = """
+    service Drinking water
+      vital
+      needs 600 L/day
+    service Laundry
+      needs 1
+      costs 3
+    service Baking
+      needs 1
+      costs 2
+    machine Melt pump
+      supplies 900 to Drinking water
+      1 x Belt A42
+      1 x Gasket
+      1 x Seal
+    machine Washer
+      supplies 1 to Laundry
+      1 x Seal
+    machine Mixer
+      supplies 1 to Baking
+      1 x Belt A42
+    shelf Hut
+      1 x Packing
+    shelf Main store
+      1 x Cork
+    substitute Packing
+      replaces Gasket
+      replaces Seal
+    substitute Cork
+      replaces Gasket
+    """
+  jobs = "repair Melt pump\n  1 x Belt A42\n  1 x Gasket\n  1 x Seal\n  borrow from Washer"
+  plan = """
+    Out of action: Melt pump
+
+    Repair Melt pump
+      Stop: Washer, Mixer
+      Belt A42 - wanted: 1
+        Borrow: take 1 from Mixer
+      Gasket - wanted: 1
+        Shelf: take 1 from Hut
+          Substitute: Packing
+      Seal - wanted: 1
+        Borrow: take 1 from Washer
+
+    With all these machines stopped:
+      Drinking water has 0 L/day and needs 600 - VITAL AND SHORT
+      Laundry has 0 and needs 1 - short
+      Baking has 0 and needs 1 - short
+    """
+  expect_repair(station, jobs, printed("Edition f8a21037", plan))
+}
+
 test "a named vital donor stays stopped, and a later repair uses it" with scenarios {
   jobs = """
     repair Melt pump

@@ -1,7 +1,8 @@
 // What the real main does about slips in its two files: which get a refusal, and which a warning.
 import server/scenarios { CommandResult, run_command, write_file }
 import ./harness {
-  banner, example_jobs, example_plan, example_station, printed, read_papers, with_tool,
+  banner, example_jobs, example_plan, example_station, expect_repair, printed, read_papers,
+  with_tool,
 }
 
 const generator: Str =
@@ -189,6 +190,38 @@ test "a jobs file with a mistake or with no repair is refused" with scenarios {
   })
 }
 
+test "a machine that's both down and under repair is refused" with scenarios {
+  station = """
+    service Drinking water
+      vital
+      needs 600 L/day
+    service Heat
+      vital
+      needs 90 kW
+    service Power
+      vital
+      needs 60 kW
+    machine Melt pump
+      supplies 900 to Drinking water
+      1 x Seal
+    machine Boiler
+      supplies 100 to Heat
+      1 x Nozzle
+    machine Generator 1
+      supplies 60 to Power
+      4 x Injector
+    machine Generator 2
+      supplies 60 to Power
+      4 x Injector
+    shelf Main store
+      1 x Seal
+      1 x Nozzle
+    """
+  jobs = "down Boiler\nrepair Melt pump\n  1 x Seal\nrepair BOILER\n  1 x Nozzle"
+  stderr = "jobs.txt:4: \"BOILER\" is already listed on line 1\n"
+  expect_repair(station, jobs, CommandResult { exit_code: 1, stderr })
+}
+
 test "a part that the jobs file spells differently gets a warning, and the same plan"
     with scenarios {
   with_tool(() => {
@@ -198,4 +231,31 @@ test "a part that the jobs file spells differently gets a warning, and the same 
       stderr: "jobs.txt: warning: \"Injector\" and \"INJECTOR\" count as the same thing\n",
     }
   })
+}
+
+test "the jobs file's new spelling is quoted after all of the station file's" with scenarios {
+  station = """
+    service Drinking water
+      vital
+      needs 600 L/day
+    machine Melt pump
+      supplies 900 to Drinking water
+      2 x Belt A42
+    shelf Main store
+      2 x BELT A42
+    """
+  jobs = "repair Melt pump\n  1 x belt a42\n  1 x BELT A42"
+  plan = """
+    Out of action: Melt pump
+
+    Repair Melt pump
+      Belt A42 - wanted: 2
+        Shelf: take 2 from Main store
+
+    With all these machines stopped:
+      Drinking water has 0 L/day and needs 600 - VITAL AND SHORT
+    """
+  stderr = "station.txt: warning: \"Belt A42\" and \"BELT A42\" count as the same thing\n"
+    + "jobs.txt: warning: \"Belt A42\", \"BELT A42\" and \"belt a42\" count as the same thing\n"
+  expect_repair(station, jobs, CommandResult { ..printed("Edition 692dc26d", plan), stderr })
 }
