@@ -66,6 +66,31 @@ spec fn percent_kept(service: Service, stopped: [HolderId], donor: HolderId) -> 
   from_the_others(service, stopped, donor) * 100 / service.needs
 }
 
+// Says whether this is the least that any of the donor's vital services keeps, or none if it has
+// none.
+spec fn is_tightest(
+  station: Station,
+  stopped: [HolderId],
+  donor: HolderId,
+  least: Percent?,
+) -> Bool {
+  match least {
+    none => every service in station.services {
+      not (service.importance is :vital and draws_on(service, donor))
+    }
+    some(percent) => every service in station.services {
+      if service.importance is :vital and draws_on(service, donor) {
+        percent <= percent_kept(service, stopped, donor)
+      }
+    }
+      and any service in station.services {
+        service.importance is :vital
+          and draws_on(service, donor)
+          and percent == percent_kept(service, stopped, donor)
+      }
+  }
+}
+
 // Says whether this is what the station loses if the donor is stopped too.
 pub spec fn is_donor_cost(
   station: Station,
@@ -75,53 +100,47 @@ pub spec fn is_donor_cost(
 ) -> Bool {
   match cost {
     :shelf => false
-    :comfort(points) => points == points_lost(station, stopped, donor)
-      and every service in station.services {
-        not (service.importance is :vital and draws_on(service, donor))
-      }
+    :comfort(points) =>
+      points == points_lost(station, stopped, donor) and is_tightest(station, stopped, donor, none)
     :reserve(percent, points) => points == points_lost(station, stopped, donor)
-      and every service in station.services {
-        if service.importance is :vital and draws_on(service, donor) {
-          percent <= percent_kept(service, stopped, donor)
-        }
-      }
-      and any service in station.services {
-        service.importance is :vital
-          and draws_on(service, donor)
-          and percent == percent_kept(service, stopped, donor)
-      }
+      and is_tightest(station, stopped, donor, percent)
   }
 }
 
 // `stopped` includes the broken machine. It's stopped with the donor while the part is moved, and
 // the repair may not work.
-pub fn supply_left(service: Service, stopped: [HolderId], donor: HolderId) -> i128 {
-  claim result == from_the_others(service, stopped, donor)
-
-  service.supplies.sum(supply => {
-    if stopped.has(supply.machine) or supply.machine == donor {
-      i128(0)
-    } else {
-      i128(supply.amount)
-    }
-  })
-}
-
 pub fn is_left_short(service: Service, stopped: [HolderId], donor: HolderId) -> Bool {
   claim result
     == (draws_on(service, donor) and from_the_others(service, stopped, donor) < service.needs)
 
-  service.is_supplied_by(donor) and supply_left(service, stopped, donor) < service.needs
+  service.is_supplied_by(donor) and service.supply_without(stopped, donor) < service.needs
 }
 
-// Names the vital services that would be short if the donor were stopped as well as these machines.
-pub fn needed_for(station: Station, stopped: [HolderId], donor: HolderId) -> List<Text> {
-  claim result.is_empty() == can_be_spared(station, stopped, donor)
+// What stopping a machine would do to the vital services that it supplies.
+pub data Verdict {
+  // The names of those that would be short.
+  needed_for: List<Text> = [],
+  // The percentage of its need that the tightest would keep. It's none for an ordinary machine.
+  percent_left: Percent? = none,
+}
 
-  station.services.filter_map(service => {
-    is_reason = service.importance is :vital and is_left_short(service, stopped, donor)
-    if is_reason { service.name } else { none }
-  })
+pub fn Verdict.may_stop(self) -> Bool { @needed_for.is_empty() }
+
+// This is the one place that decides whether a machine can be spared as well as those stopped.
+pub fn judge(station: Station, stopped: [HolderId], donor: HolderId) -> Verdict {
+  claim result.needed_for.is_empty() == can_be_spared(station, stopped, donor)
+  claim is_tightest(station, stopped, donor, result.percent_left)
+
+  var verdict = Verdict {}
+  for service in station.services {
+    if service.importance is not :vital or not service.is_supplied_by(donor) { continue }
+    left = service.supply_without(stopped, donor)
+    if left < service.needs { verdict.needed_for.push(service.name) }
+    percent = left * 100 / service.needs
+    verdict.percent_left = min(percent, verdict.percent_left else percent)
+  }
+
+  verdict
 }
 
 // Returns none if the donor mustn't be stopped as well as these machines.
@@ -129,25 +148,12 @@ pub fn borrowing_cost(station: Station, stopped: [HolderId], donor: HolderId) ->
   claim (result is not none) == can_be_spared(station, stopped, donor)
   claim if result is some(cost) { is_donor_cost(station, stopped, donor, cost) }
 
-  percents_left = station.services.filter_map(service => {
-    if service.importance is :vital and service.is_supplied_by(donor) {
-      supply_left(service, stopped, donor) * 100 / service.needs
-    } else {
-      none
-    }
-  })
-
-  // Rounding down never hides a shortage, or makes one up.
-  prove every service in station.services {
-    (percent_kept(service, stopped, donor) < 100)
-      == (from_the_others(service, stopped, donor) < service.needs)
-  }
-
-  if percents_left.any(percent => percent < 100) { return none }
+  verdict = judge(station, stopped, donor)
+  if not verdict.may_stop() { return none }
   points = station.services.sum(service => match service.importance {
     :ordinary(cost) if is_left_short(service, stopped, donor) => i128(cost)
     else => i128(0)
   })
 
-  if percents_left.min() is some(tightest) { :reserve(tightest, points) } else { :comfort(points) }
+  if verdict.percent_left is some(percent) { :reserve(percent, points) } else { :comfort(points) }
 }

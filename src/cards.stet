@@ -1,6 +1,7 @@
 // Works out each vital machine's card: where every part can be found, cheapest first.
 import ./borrowing { Cost }
-import ./station { HolderId, Service, Station }
+import ./station { HolderId, Station, shortfall }
+import ./substitutes { acceptable_spares, fits }
 
 // A part in one place. `spare` is the part that's wanted, or a substitute for it.
 pub data Source { holder: HolderId, spare: Text, cost: Cost }
@@ -13,11 +14,6 @@ pub data Entry {
 }
 
 pub data Card { machine: HolderId, entries: List<Entry> }
-
-pub spec fn fits(station: Station, spare: Str, part: Str) -> Bool {
-  spare == part
-    or any stated in station.substitutions { stated.spare == spare and stated.replaces == part }
-}
 
 spec fn may_take_from(station: Station, broken: HolderId, holder: HolderId) -> Bool {
   holder != broken
@@ -104,12 +100,6 @@ spec fn is_right(station: Station, card: Card) -> Bool {
     }
 }
 
-pub spec fn shortfall(service: Service, stopped: [HolderId]) -> Int {
-  running =
-    service.supplies.sum(supply => if stopped.has(supply.machine) { 0 } else { supply.amount })
-  max(service.needs - running, 0)
-}
-
 // This is the harm that must never happen, and is written without the rule that picks the donors.
 // Stopping the donor adds to no vital service's shortfall, either during the repair or after it.
 spec fn does_no_harm(station: Station, broken: HolderId, donor: HolderId) -> Bool {
@@ -129,18 +119,6 @@ spec fn are_costs_for(station: Station, broken: HolderId, costs: [Cost?]) -> Boo
         and if costs[Int(holder)] is some(cost) { is_real_cost(station, broken, holder, cost) }
     }
   }
-}
-
-// Returns the part, and then each of its substitutes once.
-pub fn acceptable_spares(station: Station, part: Str) -> List<Text> {
-  claim every spare: Text { result.has(spare) == fits(station, spare, part) }
-
-  var spares: List<Text> = [part]
-  for substitution in station.substitutions {
-    if substitution.replaces == part { spares.push_unique(substitution.spare) }
-  }
-
-  spares
 }
 
 // Returns none for the broken machine itself, and for one that can't be spared.

@@ -2,7 +2,6 @@
 import unicode
 import ./counting { Count }
 import ./outline { Block, Line }
-import ./reading
 import ./station { Holder, HolderId, Station }
 
 pub type Kind = repair | down
@@ -45,7 +44,7 @@ fn Job.read_parts(
   edit written: Set<Text>,
 ) {
   keywords: List<Str> = if @kind is :repair { ["borrow from"] } else { [] }
-  (count, spelling) = reading.read_count_and_name(line, 1, keywords)
+  (count, spelling) = line.read_count_and_name(1, keywords)
   written.add(spelling)
   name = station.spellings.get(unicode.name_key(spelling)) else spelling
   listed = station.assemblies.count_parts(Map.of_pairs([(name, Count(count))])) catch _ {

@@ -1,4 +1,5 @@
 import ./outline { Mistake }
+import ./reading
 
 const station_file = """
   service Water

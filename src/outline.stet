@@ -1,5 +1,5 @@
-// Splits a station file or a jobs file into blocks. Each is a heading at the margin and the lines
-// indented below it.
+// The syntax that the station file and the jobs file share: blocks, each a heading at the margin
+// and the lines indented below it, and the numbers and counts on those lines.
 import unicode
 
 // Something that's wrong, or looks wrong, on a line of the file.
@@ -12,6 +12,27 @@ pub data Line { number: Int, keyword: Text, rest: Text }
 pub data Block { heading: Line, body: List<Line> = [] }
 
 pub fn Line.mistake(self, message: Str) -> Mistake { Mistake { line: @number, message } }
+
+pub fn Line.read_number(self, digits: Str, at_least: Int) -> Int {
+  claim if succeeds { result >= at_least }
+
+  if digits.parse_digits(10) is some(number) and number >= at_least { return number }
+  fail @mistake(
+    "expected a whole number from {at_least} to {Int.max_value()}, but found \"{digits}\""
+  )
+}
+
+// Reads a line such as `2 x Bearing`, where the only other lines allowed start with one of
+// `other_keywords`. The x is required, or "6204 bearing" with its count forgotten would be 6,204
+// bearings.
+pub fn Line.read_count_and_name(self, at_least: Int, other_keywords: [Str]) -> (Int, Text) {
+  ("x", some(name)) = @rest.cut(' ') else {
+    others = other_keywords.map(keyword => ", or a {keyword} line").join("")
+    fail @mistake("expected a count and a part, as in \"2 x Bearing\"{others}")
+  }
+
+  (@read_number(@keyword, at_least), name)
+}
 
 // These lines name nothing, so a number in their comments can't be part of a name.
 const nameless_keywords: [Str] = ["vital", "needs", "costs"]

@@ -3,8 +3,9 @@ import ./borrowing
 import ./cards { Card, Entry, Source }
 import ./counting { Holding }
 import ./page { Page }
+import ./phrases { name_and_location, name_and_reason, subtitle, supply_and_need, with_unit }
 import ./sharing { Reliance }
-import ./station { Holder, HolderId, Service, Station }
+import ./station { HolderId, Service, Station }
 
 const card_instructions = """
   Use the first source that still has the part. Borrow from only one machine,
@@ -20,21 +21,7 @@ pub fn Paperwork.new(station: Station, edition: Str) -> Paperwork {
   Paperwork { station, edition, reliance: Reliance(all_cards), cards: all_cards }
 }
 
-pub fn subtitle(station: Station, edition: Str) -> Text {
-  if station.name is some(name) { "{name}, edition {edition}" } else { "Edition {edition}" }
-}
-
 fn Paperwork.new_page(self, title: Str) -> Page { Page(title, subtitle(@station, @edition)) }
-
-pub fn name_and_location(holder: Holder) -> Text {
-  if holder.location is some(location) { "{holder.name} ({location})" } else { holder.name }
-}
-
-// For example "Generator 2 (needed for Power and Heat)".
-pub fn name_and_reason(station: Station, stopped: [HolderId], machine: HolderId) -> Text {
-  services = borrowing.needed_for(station, stopped, machine)
-  "{station.holders[machine].name} (needed for {services.join(" and ")})"
-}
 
 // For example "5 (1 in no assembly, 4 in Motor)".
 fn count_and_spots(holding: Holding) -> Text {
@@ -54,16 +41,7 @@ fn count_and_spots(holding: Holding) -> Text {
   "{holding.count} ({spots.join(", ")})"
 }
 
-fn with_unit(service: Service, amount: i128) -> Text {
-  if service.unit is some(unit) { "{amount} {unit}" } else { "{amount}" }
-}
-
-// For example "Power has 80 kW and needs 60".
-pub fn supply_and_need(service: Service, supply: i128) -> Text {
-  "{service.name} has {with_unit(service, supply)} and needs {service.needs}"
-}
-
-fn supply_without(service: Service, machine: HolderId) -> Text {
+fn loss_in_words(service: Service, machine: HolderId) -> Text {
   left = service.supply_without([machine])
   "Without this machine, {supply_and_need(service, left)}."
 }
@@ -71,7 +49,7 @@ fn supply_without(service: Service, machine: HolderId) -> Text {
 fn Paperwork.cost_in_words(self, broken: HolderId, donor: HolderId) -> Text {
   effects = @station.services.filter_map(service => {
     if not service.is_supplied_by(donor) { return none }
-    left = supply_and_need(service, borrowing.supply_left(service, [broken], donor))
+    left = supply_and_need(service, service.supply_without([broken], donor))
     match service.importance {
       :vital => "uses up a vital reserve, after which {left}"
       :ordinary(cost) if borrowing.is_left_short(service, [broken], donor) => {
@@ -127,7 +105,7 @@ fn Paperwork.card_page(self, card: Card) -> Page {
   var page = @new_page("REPAIR CARD: {name_and_location(@station.holders[card.machine])}")
   for service in @station.services {
     if service.importance is :vital and service.is_supplied_by(card.machine) {
-      page.paragraph(supply_without(service, card.machine))
+      page.paragraph(loss_in_words(service, card.machine))
     }
   }
 
@@ -188,7 +166,7 @@ fn Paperwork.tag_page(self, donor: HolderId, spares: [Text]) -> Page {
     if service.importance is :vital {
       @add_vital_check(edit page, service, donor)
     } else {
-      page.paragraph(supply_without(service, donor))
+      page.paragraph(loss_in_words(service, donor))
     }
   }
 

@@ -1,7 +1,7 @@
 // Puts a repair plan into words.
 import ./jobs { Jobs }
 import ./page { Page }
-import ./paperwork { name_and_location }
+import ./phrases { name_and_location, name_and_reason, subtitle, supply_and_need }
 import ./planning { Plan, Repair, Taking }
 import ./station { HolderId, Service, Station }
 
@@ -22,7 +22,7 @@ fn add_repair(edit page: Page, station: Station, jobs: Jobs, plan: Plan, repair:
   page.blank_line()
   page.paragraph("Repair {name_and_location(station.holders[repair.machine])}")
   if plan.must_not_stop(station, job) is some(named) {
-    page.item("  ", "Do not stop: {paperwork.name_and_reason(station, plan.stopped, named)}")
+    page.item("  ", "Do not stop: {name_and_reason(station, plan.stopped, named)}")
   }
 
   match repair.outcome {
@@ -44,13 +44,13 @@ fn add_repair(edit page: Page, station: Station, jobs: Jobs, plan: Plan, repair:
 
 fn service_line(service: Service, stopped: [HolderId]) -> Text {
   supply = service.supply_without(stopped)
-  balance = paperwork.supply_and_need(service, supply)
+  balance = supply_and_need(service, supply)
   if supply >= service.needs { return balance }
   if service.importance is :vital { "{balance} - VITAL AND SHORT" } else { "{balance} - short" }
 }
 
 pub fn write(station: Station, edition: Str, jobs: Jobs, plan: Plan) -> Page {
-  var page = Page("REPAIR PLAN", paperwork.subtitle(station, edition))
+  var page = Page("REPAIR PLAN", subtitle(station, edition))
   page.paragraph("Out of action: {names(station, jobs.keys())}")
   for repair in plan.repairs { add_repair(edit page, station, jobs, plan, repair) }
   page.blank_line()

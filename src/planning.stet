@@ -1,11 +1,11 @@
 // Plans each repair in a jobs file: which machines to stop, and where to take every part from.
 import ./borrowing { Cost }
-import ./cards
 import ./counting { Count }
 import ./donors { Candidate, Problem }
 import ./jobs { Job, Jobs }
 import ./pool { Pool, Want }
-import ./station { HolderId, Station, in_card_order }
+import ./station { HolderId, Station, in_card_order, shortfall }
+import ./substitutes { acceptable_spares, fits }
 
 // `spare` is the part that's wanted, or a substitute for it.
 pub data Taking { part: Text, holder: HolderId, spare: Text, count: Count }
@@ -43,7 +43,7 @@ spec fn count_given(takings: [Taking], part: Str) -> Int {
 // Each part gets just the number wanted, of itself or of substitutes in the direction stated.
 spec fn are_all_the_parts(station: Station, job: Job, takings: [Taking]) -> Bool {
   every part: Text { count_given(takings, part) == (job.parts.get(part) else 0) }
-    and every each in takings { cards.fits(station, each.spare, each.part) }
+    and every each in takings { fits(station, each.spare, each.part) }
 }
 
 spec fn Outcome.is_all_or_none(self, station: Station, job: Job) -> Bool {
@@ -82,9 +82,7 @@ spec fn usable(station: Station, jobs: Jobs, holder: HolderId, spare: Str) -> In
 // This is the harm that must never happen, and is written without the rule for a safe set.
 spec fn adds_no_shortfall(station: Station, before: [HolderId], after: [HolderId]) -> Bool {
   every service in station.services {
-    if service.importance is :vital {
-      cards.shortfall(service, after) == cards.shortfall(service, before)
-    }
+    if service.importance is :vital { shortfall(service, after) == shortfall(service, before) }
   }
 }
 
@@ -127,7 +125,7 @@ spec fn Request.is_right(self, station: Station) -> Bool {
     and every part, _ in @job.parts { @parts.has(part) }
     and every at in 0..@parts.size {
       @job.parts.get(@parts[at]) == @wants[at].count and every number in @wants[at].spares {
-        0 <= number < @spares.size and cards.fits(station, @spares.key_at(number), @parts[at])
+        0 <= number < @spares.size and fits(station, @spares.key_at(number), @parts[at])
       }
     }
 }
@@ -136,7 +134,7 @@ fn Request.new(station: Station, job: Job) -> Request {
   claim identical(result.job, job) and result.is_right(station)
 
   parts = in_card_order(job.parts.keys())
-  fitting = parts.map(part => cards.acceptable_spares(station, part))
+  fitting = parts.map(part => acceptable_spares(station, part))
   spares = Set.of(fitting.flat_map(names => names))
   wants = List.filled_by(parts.size, at => Want {
     count: job.parts[parts[at]],
@@ -269,7 +267,7 @@ fn Planner.choose_with_named(self, request: Request, usual: Options) -> (List<So
 
   named = try request.job.named_donor
   if @stopped.has(named) or usual.problem.needs_no_donor() { return none }
-  if not is_safe(@station, @stopped, [named]) { return none }
+  if not borrowing.judge(@station, @stopped, named).may_stop() { return none }
   (sources, pool) = try @options(request, @stopped + [named]).choose()
 
   // Whether it gives a part depends on how the spares are shared out, so that's tried on a copy.
@@ -445,9 +443,6 @@ pub fn Plan.must_not_stop(self, station: Station, job: Job) -> HolderId? {
   }
 
   named = try job.named_donor
-  if @stopped.has(named) or borrowing.needed_for(station, @stopped, named).is_empty() {
-    return none
-  }
-
+  if @stopped.has(named) or borrowing.judge(station, @stopped, named).may_stop() { return none }
   named
 }

@@ -42,15 +42,6 @@ fn only_line(lines: [Line], keyword: Str) -> Line? {
   matching.first()
 }
 
-fn read_number(line: Line, digits: Str, at_least: Int) -> Int {
-  claim if succeeds { result >= at_least }
-
-  if digits.parse_digits(10) is some(number) and number >= at_least { return number }
-  fail line.mistake(
-    "expected a whole number from {at_least} to {Int.max_value()}, but found \"{digits}\""
-  )
-}
-
 // Gives each part and assembly the spelling with which it was first read. `listed_keys` has those
 // that some parts list names, even with a count of 0.
 type Spellings {
@@ -79,18 +70,6 @@ fn Spellings.merged(self) -> List<List<Text>> {
     .filter(group => group.size > 1)
 }
 
-// Reads a line such as `2 x Bearing`, where the only other lines allowed start with one of
-// `other_keywords`. The x is required, or "6204 bearing" with its count forgotten would be 6,204
-// bearings.
-pub fn read_count_and_name(line: Line, at_least: Int, other_keywords: [Str]) -> (Int, Text) {
-  ("x", some(name)) = line.rest.cut(' ') else {
-    others = other_keywords.map(keyword => ", or a {keyword} line").join("")
-    fail line.mistake("expected a count and a part, as in \"2 x Bearing\"{others}")
-  }
-
-  (read_number(line, line.keyword, at_least), name)
-}
-
 // Reads every line that doesn't start with one of `other_keywords`.
 fn read_contents(section: Section, other_keywords: [Str], edit spellings: Spellings) -> Contents {
   var contents = Contents()
@@ -99,7 +78,7 @@ fn read_contents(section: Section, other_keywords: [Str], edit spellings: Spelli
 
     // A shelf can run out of something that's still on its list.
     at_least = if section.kind is :shelf { 0 } else { 1 }
-    (listed, name) = read_count_and_name(line, at_least, other_keywords)
+    (listed, name) = line.read_count_and_name(at_least, other_keywords)
     spellings.listed_keys.add(unicode.name_key(name))
     count = Count.of(listed) else {
       // Such a line doesn't choose the spelling that's printed.
@@ -149,7 +128,7 @@ fn read_holder(section: Section, assemblies: Assemblies, edit spellings: Spellin
 fn read_importance(section: Section) -> Importance {
   match (only_line(section.body, "vital"), only_line(section.body, "costs")) {
     (some(vital), none) if vital.rest.is_empty() => :vital
-    (none, some(costs)) => :ordinary(read_number(costs, costs.rest, 0))
+    (none, some(costs)) => :ordinary(costs.read_number(costs.rest, 0))
     else => fail section.heading.mistake(
       "this service needs either the line \"vital\" or a line such as \"costs 5\""
     )
@@ -187,7 +166,7 @@ fn read_service(section: Section) -> Service {
   Service {
     name: section.name(),
     importance: read_importance(section),
-    needs: read_number(needs, amount, 1),
+    needs: needs.read_number(amount, 1),
     unit,
   }
 }
@@ -210,7 +189,7 @@ fn read_supplies(section: Section, machine: HolderId, edit services: Map<Text, S
       fail line.mistake("this machine already supplies \"{name}\"")
     }
 
-    service.supplies.push(Supply { machine, amount: read_number(line, amount, 1) })
+    service.supplies.push(Supply { machine, amount: line.read_number(amount, 1) })
   }
 }
 

@@ -1,4 +1,5 @@
-// What the technician listed, with every assembly already counted out into its parts.
+// What the technician listed, with every assembly already counted out into its parts, and what
+// each service gets when some machines are stopped.
 import unicode
 import ./counting { Assemblies, Count, Holding }
 
@@ -52,8 +53,26 @@ pub fn Service.is_supplied_by(self, machine: HolderId) -> Bool {
   @supplies.any(supply => supply.machine == machine)
 }
 
-pub fn Service.supply_without(self, stopped: [HolderId]) -> i128 {
-  @supplies.sum(supply => if stopped.has(supply.machine) { i128(0) } else { i128(supply.amount) })
+// `donor` is one more machine to leave out. It's passed apart, since building a longer list for
+// each donor that's judged is slow.
+pub fn Service.supply_without(self, stopped: [HolderId], donor: HolderId? = none) -> i128 {
+  claim result == @supplies.sum(supply => {
+    if supply.machine == donor or stopped.has(supply.machine) { 0 } else { supply.amount }
+  })
+
+  var total = i128(0)
+  for supply in @supplies {
+    if supply.machine != donor and not stopped.has(supply.machine) { total += supply.amount }
+  }
+
+  total
+}
+
+// The claims that no harm is done use this. It's written apart from the code that they check.
+pub spec fn shortfall(service: Service, stopped: [HolderId]) -> Int {
+  running =
+    service.supplies.sum(supply => if stopped.has(supply.machine) { 0 } else { supply.amount })
+  max(service.needs - running, 0)
 }
 
 pub fn Station.has_vital_machine(self) -> Bool {

@@ -3,7 +3,7 @@ import ./station { HolderId, Station }
 
 fn short_services(station: Station) -> List<Text> {
   station.services.filter_map(service => {
-    supply = service.supplies.sum(each => i128(each.amount))
+    supply = service.supply_without([])
     if service.importance is not :vital or supply >= service.needs { return none }
     "{service.name} is short with every machine running: it has {supply} and needs {service.needs}"
   })
