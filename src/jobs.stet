@@ -2,6 +2,7 @@
 import unicode
 import ./counting { Count }
 import ./outline { Block, Line }
+import ./spelling { Spellings }
 import ./station { Holder, HolderId, Station }
 
 pub type Kind = repair | down
@@ -14,12 +15,7 @@ pub data Job { kind: Kind, parts: Map<Text, Count> = Map(), named_donor: HolderI
 // The job for each machine that's out of action, in the order of the file.
 pub type Jobs = Map<HolderId, Job>
 
-pub data JobsFile {
-  jobs: Jobs,
-  // For each name that this file spells in a new way, the station's spellings and then the new
-  // ones.
-  merged_spellings: List<List<Text>>,
-}
+pub data JobsFile { jobs: Jobs, spellings: Spellings }
 
 fn machines_by_key(station: Station) -> Map<Text, HolderId> {
   var machines = Map<Text, HolderId>()
@@ -35,18 +31,17 @@ fn find_machine(machines: Map<Text, HolderId>, line: Line, name: Str) -> HolderI
 }
 
 // Counts one line at a time, so that a mistake is reported where the total first gets too large.
-// The name is added to `written`, as it's spelled there.
 fn Job.read_parts(
   edit self,
   station: Station,
   machine: Holder,
   line: Line,
-  edit written: Set<Text>,
+  edit spellings: Spellings,
 ) {
   keywords: List<Str> = if @kind is :repair { ["borrow from"] } else { [] }
-  (count, spelling) = line.read_count_and_name(1, keywords)
-  written.add(spelling)
-  name = station.spellings.get(unicode.name_key(spelling)) else spelling
+  (count, written) = line.read_count_and_name(1, keywords)
+  spellings.record(written, line.number)
+  name = station.spellings.printed(written)
   listed = station.assemblies.count_parts(Map.of_pairs([(name, Count(count))])) catch _ {
     fail line.mistake("there are too many of \"{name}\" to count")
   }
@@ -100,15 +95,6 @@ fn check_repair(station: Station, machine: HolderId, block: Block) {
   }
 }
 
-fn merge_spellings(station: Station, written: Set<Text>) -> List<List<Text>> {
-  several = Map.of(station.merged_spellings, group => (unicode.name_key(group[0]), group))
-  written.keys().group_by(name => unicode.name_key(name)).filter_map((key, spellings) => {
-    known = several.get(key) else [station.spellings[key]]
-    new = spellings.filter(spelling => not known.has(spelling))
-    if new.is_empty() { none } else { known + new }
-  })
-}
-
 // Returns the first `repair` or `down` line for each name key.
 fn first_headings(blocks: [Block]) -> Map<Text, Line> {
   var headings = Map<Text, Line>()
@@ -124,7 +110,7 @@ pub fn parse(text: Str, station: Station) -> JobsFile {
   machines = machines_by_key(station)
   blocks = outline.parse(text)
   headings = first_headings(blocks)
-  var jobs = Jobs(), written = Set<Text>()
+  var jobs = Jobs(), spellings = Spellings()
   for block in blocks {
     heading = block.heading
     kind = read_kind(heading)
@@ -140,12 +126,12 @@ pub fn parse(text: Str, station: Station) -> JobsFile {
       if line.keyword == "borrow" {
         job.read_donor(machines, headings, line)
       } else {
-        job.read_parts(station, station.holders[machine], line, edit written)
+        job.read_parts(station, station.holders[machine], line, edit spellings)
       }
     }
 
     jobs[machine] = job
   }
 
-  JobsFile { jobs, merged_spellings: merge_spellings(station, written) }
+  JobsFile { jobs, spellings }
 }

@@ -128,7 +128,8 @@ test "of a mistake in a part and one in a donor, the earlier is reported" {
 }
 
 fn spellings_in(lines: Str) -> List<List<Text>> {
-  parse("repair MELT PUMP\n{lines}", reading.parse(station_file)).merged_spellings
+  station = reading.parse(station_file)
+  parse("repair MELT PUMP\n{lines}", station).spellings.merged(earlier: station.spellings)
 }
 
 test "a spelling that the station file doesn't have is listed after those that it has" {
@@ -137,4 +138,8 @@ test "a spelling that the station file doesn't have is listed after those that i
     == [["Seal", "seal", "SEAL"], ["Motor", "MOTOR"]]
   expect spellings_in(" 1 x belt a42") == [["Belt A42", "BELT A42", "belt a42"]]
   expect spellings_in(" 1 x bearing\ndown Washer\n 1 x bearing") == [["Bearing", "bearing"]]
+}
+
+test "names are listed by their first line, even if that has the station file's spelling" {
+  expect spellings_in(" 1 x Seal\n 1 x MOTOR\n 1 x SEAL") == [["Seal", "SEAL"], ["Motor", "MOTOR"]]
 }

@@ -85,7 +85,7 @@ fn warn(file: cli.File, messages: [Text]) {
 fn print_plan(station: Station, edition: Str, file: cli.File) -> u8 {
   text = io.read_text(file.path()) catch e { return io.report(2, "spares: {e}") }
   listed = jobs.parse(text, station) catch e { return report_mistake(file, e) }
-  warn(file, warnings.merged_spellings(listed.merged_spellings))
+  warn(file, warnings.merged_spellings(listed.spellings.merged(earlier: station.spellings)))
   if not listed.jobs.any((_, job) => job.kind is :repair) {
     return io.report(1, "{file}: no repair is listed")
   }

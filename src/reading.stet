@@ -2,6 +2,7 @@
 import unicode
 import ./counting { Assemblies, Contents, Count }
 import ./outline { Block, Line }
+import ./spelling { Spellings }
 import ./station { Holder, HolderId, Importance, Kind, Service, Station, Substitution, Supply }
 
 type Heading = station | service | machine | assembly | shelf | substitute
@@ -42,36 +43,12 @@ fn only_line(lines: [Line], keyword: Str) -> Line? {
   matching.first()
 }
 
-// Gives each part and assembly the spelling with which it was first read. `listed_keys` has those
-// that some parts list names, even with a count of 0.
-type Spellings {
-  by_key: Map<Text, Text> = Map(),
-  listed_keys: Set<Text> = Set(),
-  // Every spelling that was used, with the earliest line that has it.
-  first_lines: Map<Text, Int> = Map(),
-}
-
-// Sections are read kind by kind, so an earlier line may be read later.
-fn Spellings.record(edit self, name: Str, line: Line) {
-  edit first = @first_lines.get_or_insert(name, line.number)
-  first = min(first, line.number)
-}
-
-fn Spellings.of(edit self, name: Str, line: Line) -> Text {
-  @record(name, line)
-  @by_key.get_or_insert(unicode.name_key(name), name)
-}
-
-fn Spellings.merged(self) -> List<List<Text>> {
-  @first_lines.keys()
-    .sorted_by(name => @first_lines[name])
-    .group_by(name => unicode.name_key(name))
-    .values()
-    .filter(group => group.size > 1)
-}
+// Reads the parts lists of assemblies, machines and shelves. `listed_keys` has the name key of all
+// that they list, even with a count of 0, which shows the assemblies that nothing lists.
+type ListReader { spellings: Spellings = Spellings(), listed_keys: Set<Text> = Set() }
 
 // Reads every line that doesn't start with one of `other_keywords`.
-fn read_contents(section: Section, other_keywords: [Str], edit spellings: Spellings) -> Contents {
+fn ListReader.read_contents(edit self, section: Section, other_keywords: [Str]) -> Contents {
   var contents = Contents()
   for line in section.body {
     if other_keywords.has(line.keyword) { continue }
@@ -79,14 +56,14 @@ fn read_contents(section: Section, other_keywords: [Str], edit spellings: Spelli
     // A shelf can run out of something that's still on its list.
     at_least = if section.kind is :shelf { 0 } else { 1 }
     (listed, name) = line.read_count_and_name(at_least, other_keywords)
-    spellings.listed_keys.add(unicode.name_key(name))
+    @listed_keys.add(unicode.name_key(name))
     count = Count.of(listed) else {
       // Such a line doesn't choose the spelling that's printed.
-      spellings.record(name, line)
+      @spellings.record(name, line.number)
       continue
     }
 
-    part = spellings.of(name, line)
+    part = @spellings.adopt(name, line.number)
     contents[part] = count.checked_add(contents.get(part) else 0)
       else fail line.mistake("there are too many of \"{part}\" to count")
   }
@@ -94,14 +71,14 @@ fn read_contents(section: Section, other_keywords: [Str], edit spellings: Spelli
   contents
 }
 
-fn read_assemblies(sections: [Section], edit spellings: Spellings) -> Assemblies {
+fn ListReader.read_assemblies(edit self, sections: [Section]) -> Assemblies {
   refuse_repeated_names(sections)
   var definitions = Map<Text, Contents>()
   for section in sections {
     // An empty one would vanish from the cards of the machines that hold it.
     if section.body.is_empty() { fail section.heading.mistake("this assembly lists no parts") }
-    name = spellings.of(section.name(), section.heading)
-    definitions[name] = read_contents(section, [], edit spellings)
+    name = @spellings.adopt(section.name(), section.heading.number)
+    definitions[name] = @read_contents(section, [])
   }
 
   Assemblies(definitions) catch counting.Loop { names } {
@@ -111,10 +88,10 @@ fn read_assemblies(sections: [Section], edit spellings: Spellings) -> Assemblies
   }
 }
 
-fn read_holder(section: Section, assemblies: Assemblies, edit spellings: Spellings) -> Holder {
+fn ListReader.read_holder(edit self, section: Section, assemblies: Assemblies) -> Holder {
   kind: Kind = if section.kind is :shelf { :shelf } else { :machine }
   keywords: List<Str> = if kind is :shelf { ["location"] } else { ["location", "supplies"] }
-  contents = read_contents(section, keywords, edit spellings)
+  contents = @read_contents(section, keywords)
   parts = assemblies.count_parts(contents) catch counting.TooMany { name } {
     fail section.heading.mistake("there are too many of \"{name}\" to count")
   }
@@ -215,7 +192,7 @@ fn read_substitutions(
 
 // Cards list parts and not assemblies, so a substitution of an assembly would never be offered.
 fn read_part(line: Line, assemblies: Assemblies, edit spellings: Spellings) -> Text {
-  part = spellings.of(line.rest, line)
+  part = spellings.adopt(line.rest, line.number)
   if assemblies.has(part) {
     fail line.mistake("\"{part}\" is an assembly, and only parts can be substituted")
   }
@@ -227,21 +204,21 @@ pub fn parse(text: Str) -> Station {
   sections = outline.parse(text).map(block => Section.of(block))
   title = only_line(sections.map(section => section.heading), "station")
 
-  var spellings = Spellings {}
+  var reader = ListReader {}
   assembly_sections = sections.filter(each => each.kind is :assembly)
-  assemblies = read_assemblies(assembly_sections, edit spellings)
+  assemblies = reader.read_assemblies(assembly_sections)
 
   holder_sections = sections.filter(each => each.kind is :machine | :shelf)
   refuse_repeated_names(holder_sections)
-  holders = holder_sections.map(section => read_holder(section, assemblies, edit spellings))
+  holders = holder_sections.map(section => reader.read_holder(section, assemblies))
 
   substitutions = sections
     .filter(each => each.kind is :substitute)
-    .flat_map(section => read_substitutions(section, assemblies, edit spellings))
+    .flat_map(section => read_substitutions(section, assemblies, edit reader.spellings))
 
   unlisted_assemblies = assembly_sections
     .map(section => section.heading.rest)
-    .filter(name => not spellings.listed_keys.has(unicode.name_key(name)))
+    .filter(name => not reader.listed_keys.has(unicode.name_key(name)))
 
   var station = Station {
     name: title?.rest,
@@ -250,8 +227,7 @@ pub fn parse(text: Str) -> Station {
     substitutions,
     assemblies,
     unlisted_assemblies,
-    merged_spellings: spellings.merged(),
-    spellings: spellings.by_key,
+    spellings: reader.spellings,
   }
 
   var services = read_services(sections.filter(each => each.kind is :service))

@@ -176,6 +176,6 @@ test "mistakes in substitutions are refused" {
 
 test "a shelf's 0 x line is a spelling, but not the one that's printed" {
   station = parse("shelf Store\n  0 x BELT\nmachine Pump\n  1 x Belt")
-  expect station.merged_spellings == [["BELT", "Belt"]]
+  expect station.spellings.merged() == [["BELT", "Belt"]]
   expect station.holders[1].parts.keys() == ["Belt"]
 }

@@ -2,20 +2,18 @@
 // each service gets when some machines are stopped.
 import unicode
 import ./counting { Assemblies, Count, Holding }
+import ./spelling { Spellings }
 
-// Each part has one spelling throughout a station, so its name identifies it.
+// Outside `spellings`, each part has one spelling throughout, so its name identifies it.
 pub data Station {
   name: Text?,
   holders: List<Holder>,
   services: List<Service>,
   substitutions: List<Substitution>,
   assemblies: Assemblies,
-  // The one spelling of each part and assembly, by its name key.
-  spellings: Map<Text, Text>,
+  spellings: Spellings,
   // No machine, shelf or other assembly lists these.
   unlisted_assemblies: List<Text>,
-  // For each part or assembly that's written in several ways, those ways in the order of the file.
-  merged_spellings: List<List<Text>>,
 }
 
 pub type HolderId = index of Station.holders

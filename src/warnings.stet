@@ -71,7 +71,7 @@ pub fn find(station: Station) -> List<Text> {
   short_services(station)
     + empty_cards(station)
     + free_donors(station)
-    + merged_spellings(station.merged_spellings)
+    + merged_spellings(station.spellings.merged())
     + unlisted_assemblies(station)
     + unmatched_parts(station)
 }
