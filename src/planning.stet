@@ -87,7 +87,8 @@ spec fn adds_no_shortfall(station: Station, before: [HolderId], after: [HolderId
 }
 
 // Says whether every vital service that these donors supply would have enough with them stopped
-// too.
+// too. This is the final check on a repair, so it's kept apart from `borrowing.judge` and the
+// search.
 fn is_safe(station: Station, stopped: [HolderId], chosen: [HolderId]) -> Bool {
   claim if result { adds_no_shortfall(station, stopped, stopped + chosen) }
 
@@ -114,7 +115,7 @@ fn Standing.rank(self) -> (Int, (Int, i128, i128)) {
 }
 
 // Somewhere that has useful spares left, and how many of each.
-type Source { holder: HolderId, standing: Standing, spares: Map<Int, Count> }
+type Lender { holder: HolderId, standing: Standing, spares: Map<Int, Count> }
 
 // One repair's parts, each with its want. A spare's number is its position in `spares`.
 type Request { job: read Job, parts: List<Text>, wants: List<Want>, spares: Set<Text> }
@@ -144,19 +145,24 @@ fn Request.new(station: Station, job: Job) -> Request {
   Request { job, parts, wants, spares }
 }
 
-// `taken` counts each spare that the repairs so far have taken from each place.
-type Planner {
+// The station partway through a plan. `stopped` has the jobs file's machines and the donors so far,
+// and `taken` counts each spare that the repairs so far have taken from each place.
+type Ledger {
   station: read Station,
   jobs: read Jobs,
   stopped: List<HolderId>,
-  taken: Map<(HolderId, Text), Int> = Map(),
+  taken: Map<(HolderId, Text), Int>,
 }
 
-spec fn Planner.gone(self, holder: HolderId, spare: Str) -> Int {
+fn Ledger.new(station: Station, jobs: Jobs) -> Ledger {
+  Ledger { station, jobs, stopped: jobs.keys(), taken: Map() }
+}
+
+spec fn Ledger.gone(self, holder: HolderId, spare: Str) -> Int {
   @taken.get((holder, spare)) else 0
 }
 
-spec fn Planner.is_within_stock(self) -> Bool {
+spec fn Ledger.is_within_stock(self) -> Bool {
   every holder: HolderId {
     every spare: Text {
       0 <= @gone(holder, spare) <= usable(@station, @jobs, holder, spare)
@@ -164,161 +170,180 @@ spec fn Planner.is_within_stock(self) -> Bool {
   }
 }
 
-fn Planner.left(self, holder: HolderId, spare: Str) -> Int {
+// Says whether all that these takings ask for is still there.
+spec fn Ledger.can_give(self, takings: [Taking]) -> Bool {
+  every holder: HolderId {
+    every spare: Text {
+      count_taken(takings, holder, spare)
+        <= max(usable(@station, @jobs, holder, spare) - @gone(holder, spare), 0)
+    }
+  }
+}
+
+fn Ledger.left(self, holder: HolderId, spare: Str) -> Int {
   job = @jobs.get(holder)
   if job?.kind == :repair { return 0 }
   failed = job?.parts.get(spare) else 0
   @station.holders[holder].count(spare) - failed - (@taken.get((holder, spare)) else 0)
 }
 
-// `stopped` includes any named machine. Returns none for another running machine that can't be
-// spared as well as those.
-fn Planner.standing(self, stopped: [HolderId], holder: HolderId) -> Standing? {
-  if @station.holders[holder].kind is :shelf { return :shelf }
-  if @stopped.has(holder) { return :stopped }
-  if stopped.has(holder) { return :named }
-  :donor(try borrowing.borrowing_cost(@station, stopped, holder))
-}
+fn Ledger.record(edit self, donors: [HolderId], takings: [Taking]) {
+  claim every holder: HolderId {
+    every spare: Text {
+      @gone(holder, spare) == (old self).gone(holder, spare) + count_taken(takings, holder, spare)
+    }
+  }
 
-spec fn Planner.are_idle_unless_running(self, sources: [Source]) -> Bool {
-  every source in sources {
-    source.standing.is_running() or is_idle(@station, @stopped, source.holder)
+  @stopped.extend(donors)
+  for each in takings {
+    @taken.get_or_insert((each.holder, each.spare), 0) += each.count
   }
 }
 
-fn Planner.sources(self, request: Request, stopped: [HolderId]) -> List<Source> {
-  claim @are_idle_unless_running(result)
+spec fn are_idle_unless_running(ledger: Ledger, lenders: [Lender]) -> Bool {
+  every lender in lenders {
+    lender.standing.is_running() or is_idle(ledger.station, ledger.stopped, lender.holder)
+  }
+}
 
-  var sources = List<Source>()
-  for id: HolderId, holder in @station.holders {
+// Further donors are judged and costed as if the named machine were stopped already.
+fn stopped_and_named(ledger: Ledger, named: HolderId?) -> List<HolderId> {
+  if named is some(machine) { ledger.stopped + [machine] } else { ledger.stopped }
+}
+
+// Leaves out any running machine that can't be spared as well as the named one.
+fn find_lenders(ledger: Ledger, request: Request, named: HolderId?) -> List<Lender> {
+  claim are_idle_unless_running(ledger, result)
+
+  counted_as_stopped = stopped_and_named(ledger, named)
+  var lenders = List<Lender>()
+  for id: HolderId, holder in ledger.station.holders {
     var spares = Map<Int, Count>()
     for name, _ in holder.parts {
       spare = request.spares.position(name) else continue
-      if Count.of(@left(id, name)) is some(count) { spares[spare] = count }
+      if Count.of(ledger.left(id, name)) is some(count) { spares[spare] = count }
     }
 
-    if not spares.is_empty() and @standing(stopped, id) is some(standing) {
-      sources.push(Source { holder: id, standing, spares })
+    if spares.is_empty() { continue }
+    standing: Standing = match holder.kind {
+      :shelf => :shelf
+      :machine if ledger.stopped.has(id) => :stopped
+      :machine if id == named => :named
+      :machine =>
+        :donor(borrowing.borrowing_cost(ledger.station, counted_as_stopped, id) else continue)
     }
+
+    lenders.push(Lender { holder: id, standing, spares })
   }
 
-  sources
+  lenders
 }
 
-fn Planner.candidate(self, source: Source) -> Candidate {
+fn Lender.candidate(self, station: Station) -> Candidate {
   var vital_supplies = List<(Int, Count)>()
-  for at, service in @station.services {
+  for at, service in station.services {
     if service.importance is not :vital { continue }
-    if service.supplies.first_where(supply => supply.machine == source.holder) is some(supply) {
+    if service.supplies.first_where(supply => supply.machine == @holder) is some(supply) {
       vital_supplies.push((at, supply.amount))
     }
   }
 
-  Candidate { spares: source.spares, vital_supplies }
+  Candidate { spares: @spares, vital_supplies }
 }
 
-// What one repair could draw on. `given` has the sources that needn't be chosen, and `running` the
+// What one repair could draw on. `given` has the lenders that needn't be chosen, and `running` the
 // problem's candidates.
-type Options { given: List<Source>, running: List<Source>, problem: Problem }
+type Shortlist { given: List<Lender>, running: List<Lender>, problem: Problem }
 
-// `stopped` has the machines that are stopped already, and any named one that's counted with them.
-fn Planner.options(self, request: Request, stopped: [HolderId]) -> Options {
-  claim @are_idle_unless_running(result.given) and @are_idle_unless_running(result.running)
+spec fn Shortlist.is_right(self, ledger: Ledger) -> Bool {
+  are_idle_unless_running(ledger, @given) and are_idle_unless_running(ledger, @running)
+}
 
-  sources = @sources(request, stopped)
-  given = sources.filter(source => source.standing is not :donor(_))
+// `named` is a running machine to draw on ahead of the others.
+fn Shortlist.new(ledger: Ledger, request: Request, named: HolderId?) -> Shortlist {
+  claim result.is_right(ledger)
+
+  lenders = find_lenders(ledger, request, named)
+  given = lenders.filter(lender => lender.standing is not :donor(_))
 
   // At the same cost, a wanted part comes before only substitutes, and then the file's order holds.
-  running = sources.filter(source => source.standing is :donor(_)).sorted_by(source => {
-    has_part = source.spares.any((spare, _) => request.job.parts.has(request.spares.key_at(spare)))
-    (source.standing.rank(), not has_part)
+  running = lenders.filter(lender => lender.standing is :donor(_)).sorted_by(lender => {
+    has_part = lender.spares.any((spare, _) => request.job.parts.has(request.spares.key_at(spare)))
+    (lender.standing.rank(), not has_part)
   })
 
   var at_hand = List.filled(request.spares.size, i128(0))
-  for source in given {
-    for spare, count in source.spares { at_hand[spare] += count }
+  for lender in given {
+    for spare, count in lender.spares { at_hand[spare] += count }
   }
 
+  stopped = stopped_and_named(ledger, named)
   problem = Problem {
     wants: request.wants,
     at_hand,
-    reserves: @station.services.map(service => service.supply_without(stopped) - service.needs),
-    candidates: running.map(source => @candidate(source)),
+    reserves: ledger.station.services.map(
+      service => service.supply_without(stopped) - service.needs
+    ),
+    candidates: running.map(lender => lender.candidate(ledger.station)),
   }
 
-  Options { given, running, problem }
+  Shortlist { given, running, problem }
 }
 
-// Returns the sources that finish the repair, and the pool of their spares.
-fn Options.choose(self) -> (List<Source>, Pool)? {
-  claim if result is some((sources, _)) {
-    every source in sources { @given.has(source) or @running.has(source) }
+// Returns the lenders that finish the repair, and the pool of their spares.
+fn Shortlist.choose(self) -> (List<Lender>, Pool)? {
+  claim if result is some((lenders, _)) {
+    every lender in lenders { @given.has(lender) or @running.has(lender) }
   }
 
   (positions, pool) = try @problem.choose()
   (@given + positions.map(at => @running[at]), pool)
 }
 
-// Returns none if the repair is to be planned as if it named no donor. Naming one never leaves a
-// vital service short or makes a repair impossible, and changes nothing unless it gives a part.
-fn Planner.choose_with_named(self, request: Request, usual: Options) -> (List<Source>, Pool)? {
-  proved require request.is_right(@station)
-  claim if result is some((sources, _)) { @are_idle_unless_running(sources) }
-
-  named = try request.job.named_donor
-  if @stopped.has(named) or usual.problem.needs_no_donor() { return none }
-  if not borrowing.judge(@station, @stopped, named).may_stop() { return none }
-  (sources, pool) = try @options(request, @stopped + [named]).choose()
-
-  // Whether it gives a part depends on how the spares are shared out, so that's tried on a copy.
-  var trial = copy self
-  takings = trial.take_parts(request, sources, pool)
-  if takings.any(each => each.holder == named) { (sources, pool) } else { none }
-}
-
 // Lists the places and spares to draw one part from, in order. Ties are as on the cards.
-fn Request.offers(self, want: Int, sources: [Source]) -> List<(HolderId, Int)> {
+fn Request.offers(self, want: Int, lenders: [Lender]) -> List<(HolderId, Int)> {
   require 0 <= want < @wants.size
   claim every offer in result {
-    @wants[want].spares.has(offer.1) and any source in sources { source.holder == offer.0 }
+    @wants[want].spares.has(offer.1) and any lender in lenders { lender.holder == offer.0 }
   }
 
   var offers = List<(Int, Int)>()
-  for at, source in sources {
+  for at, lender in lenders {
     for spare in @wants[want].spares {
-      if source.spares.has(spare) { offers.push((at, spare)) }
+      if lender.spares.has(spare) { offers.push((at, spare)) }
     }
   }
 
   offers.sort_by(((at, spare)) => {
-    (sources[at].standing.rank(), @spares.key_at(spare) != @parts[want], sources[at].holder)
+    (lenders[at].standing.rank(), @spares.key_at(spare) != @parts[want], lenders[at].holder)
   })
 
-  offers.map(((at, spare)) => (sources[at].holder, spare))
+  offers.map(((at, spare)) => (lenders[at].holder, spare))
 }
 
-// `pool` has just the spares of these sources, and keeps back what the later parts need.
-fn Planner.take_parts(
-  edit self,
-  request: Request,
-  sources: [Source],
-  take pool: Pool,
-) -> List<Taking> {
-  proved require request.is_right(@station)
-  claim are_all_the_parts(@station, request.job, result)
-  claim every each in result {
-    any source in sources { source.holder == each.holder }
-  }
-
-  claim if (old self).is_within_stock() { @is_within_stock() }
-  claim every holder: HolderId {
+spec fn is_tally_of(taken: Map<(HolderId, Text), Int>, takings: [Taking]) -> Bool {
+  every holder: HolderId {
     every spare: Text {
-      @gone(holder, spare) == (old self).gone(holder, spare) + count_taken(result, holder, spare)
+      (taken.get((holder, spare)) else 0) == count_taken(takings, holder, spare)
     }
   }
+}
 
-  var takings = List<Taking>()
+// Works out what to take from each lender, and leaves the ledger as it is. `pool` has just the
+// spares of these lenders, and keeps back what the later parts need.
+fn share_out(ledger: Ledger, request: Request, lenders: [Lender], take pool: Pool) -> List<Taking> {
+  proved require request.is_right(ledger.station)
+  claim are_all_the_parts(ledger.station, request.job, result)
+  claim every each in result {
+    any lender in lenders { lender.holder == each.holder }
+  }
+
+  claim ledger.can_give(result)
+
+  // A spare may fit several parts, so `taken` counts what this repair has had of each so far.
+  var takings = List<Taking>(), taken = Map<(HolderId, Text), Int>()
   for at, part in request.parts {
+    invariant is_tally_of(taken, takings) and ledger.can_give(takings)
     invariant every each: Text {
       count_given(takings, each)
         == if request.parts[..at].has(each) { request.job.parts.get(each) else 0 } else { 0 }
@@ -329,7 +354,8 @@ fn Planner.take_parts(
 
     // Once the later parts need the rest of a spare, there's no use in asking for it elsewhere.
     var lacking: Int = request.wants[at].count, kept_back = Set<Int>()
-    for (holder, number) in request.offers(at, sources) {
+    for (holder, number) in request.offers(at, lenders) {
+      invariant is_tally_of(taken, takings) and ledger.can_give(takings)
       invariant lacking >= 0 and every each: Text {
         count_given(takings, each) - count_given(earlier, each)
           == if each == part { request.wants[at].count - lacking } else { 0 }
@@ -337,11 +363,11 @@ fn Planner.take_parts(
 
       if kept_back.has(number) { continue }
       spare = request.spares.key_at(number)
-      asked = min(lacking, @left(holder, spare))
+      asked = min(lacking, ledger.left(holder, spare) - (taken.get((holder, spare)) else 0))
       given = pool.withdraw(number, asked)
       if given < asked { kept_back.add(number) }
       count = Count.of(given) else continue
-      @taken.get_or_insert((holder, spare), 0) += count
+      taken.get_or_insert((holder, spare), 0) += count
       takings.push(Taking { part, holder, spare, count })
       lacking -= count
       if lacking == 0 { break }
@@ -353,25 +379,69 @@ fn Planner.take_parts(
   takings
 }
 
-fn Planner.repair(edit self, job: Job) -> Outcome {
-  claim result.is_all_or_none(@station, job)
-  claim result.takes_only_from(@station, @stopped)
+// One way to finish a repair, which hasn't been put in the ledger.
+type Draft { donors: List<HolderId>, takings: List<Taking> }
+
+spec fn Draft.is_right(self, ledger: Ledger, job: Job) -> Bool {
+  are_all_the_parts(ledger.station, job, @takings)
+    and ledger.can_give(@takings)
+    and every each in @takings {
+      @donors.has(each.holder) or is_idle(ledger.station, ledger.stopped, each.holder)
+    }
+    and every donor in @donors {
+      any each in @takings { each.holder == donor }
+    }
+}
+
+// Returns none if no safe set of the shortlist's machines can finish the repair.
+fn draft_from(ledger: Ledger, request: Request, shortlist: Shortlist) -> Draft? {
+  proved require request.is_right(ledger.station) and shortlist.is_right(ledger)
+  claim if result is some(draft) { draft.is_right(ledger, request.job) }
+
+  (lenders, pool) = try shortlist.choose()
+  takings = share_out(ledger, request, lenders, pool)
+
+  // A named machine may give nothing, and it isn't proved that each chosen one gives a part. So
+  // only those that do are stopped.
+  drawn_on = Set.of(takings.map(each => each.holder))
+  machines = lenders
+    .filter(lender => lender.standing.is_running() and drawn_on.has(lender.holder))
+    .map(lender => lender.holder)
+  Draft { donors: machines, takings }
+}
+
+// Returns none if the repair is to be planned as if it named no donor. Naming one never leaves a
+// vital service short or makes a repair impossible, and changes nothing unless it gives a part.
+fn draft_with_named(ledger: Ledger, request: Request, usual: Shortlist) -> Draft? {
+  proved require request.is_right(ledger.station)
+  claim if result is some(draft) { draft.is_right(ledger, request.job) }
+
+  named = try request.job.named_donor
+  if ledger.stopped.has(named) or usual.problem.needs_no_donor() { return none }
+  if not borrowing.judge(ledger.station, ledger.stopped, named).may_stop() { return none }
+  draft = try draft_from(ledger, request, Shortlist(ledger, request, named))
+  if draft.donors.has(named) { draft } else { none }
+}
+
+fn plan_repair(edit ledger: Ledger, job: Job) -> Outcome {
+  claim result.is_all_or_none(ledger.station, job)
+  claim result.takes_only_from(ledger.station, ledger.stopped)
   claim result.takes_from_every_donor()
-  claim if (old self).is_within_stock() { @is_within_stock() }
+  claim if (old ledger).is_within_stock() { ledger.is_within_stock() }
   claim every holder: HolderId {
     every spare: Text {
-      @gone(holder, spare) == (old self).gone(holder, spare) + result.takes(holder, spare)
+      ledger.gone(holder, spare) == (old ledger).gone(holder, spare) + result.takes(holder, spare)
     }
   }
 
-  claim adds_no_shortfall(@station, old @stopped, @stopped)
+  claim adds_no_shortfall(ledger.station, old ledger.stopped, ledger.stopped)
   claim every id: HolderId {
-    @stopped.has(id) == ((old @stopped).has(id) or result.stops(id))
+    ledger.stopped.has(id) == ((old ledger.stopped).has(id) or result.stops(id))
   }
 
-  request = Request(@station, job)
-  usual = @options(request, @stopped)
-  (sources, pool) = @choose_with_named(request, usual) else usual.choose() else {
+  request = Request(ledger.station, job)
+  usual = Shortlist(ledger, request, named: none)
+  draft = draft_with_named(ledger, request, usual) else draft_from(ledger, request, usual) else {
     most = usual.problem.most_to_be_had()
     return :impossible(List.filled_by(most.size, at => Prospect {
       part: request.parts[at],
@@ -379,18 +449,13 @@ fn Planner.repair(edit self, job: Job) -> Outcome {
     }))
   }
 
-  // Every chosen machine should give a part, but that isn't proved, so only those that do are
-  // stopped.
-  takings = @take_parts(request, sources, pool)
-  drawn_on = Set.of(takings.map(each => each.holder))
-  machines = sources
-    .filter(source => source.standing.is_running() and drawn_on.has(source.holder))
-    .map(source => source.holder)
-
   // The search isn't proved, so its answer is checked.
-  if not is_safe(@station, @stopped, machines) { panic("the chosen donors are safe") }
-  @stopped.extend(machines)
-  :finished(machines, takings)
+  if not is_safe(ledger.station, ledger.stopped, draft.donors) {
+    panic("the chosen donors are safe")
+  }
+
+  ledger.record(draft.donors, draft.takings)
+  :finished(draft.donors, draft.takings)
 }
 
 pub fn make_plan(station: Station, jobs: Jobs) -> Plan {
@@ -417,20 +482,20 @@ pub fn make_plan(station: Station, jobs: Jobs) -> Plan {
       == (jobs.has(id) or any repair in result.repairs { repair.outcome.stops(id) })
   }
 
-  var planner = Planner { station, jobs, stopped: jobs.keys() }, repairs = List<Repair>()
+  var ledger = Ledger(station, jobs), repairs = List<Repair>()
   for machine, job in jobs {
     invariant every holder: HolderId {
       every spare: Text {
-        planner.gone(holder, spare) == repairs.sum(repair => repair.outcome.takes(holder, spare))
+        ledger.gone(holder, spare) == repairs.sum(repair => repair.outcome.takes(holder, spare))
       }
     }
 
     if job.kind is :repair {
-      repairs.push(Repair { machine, outcome: planner.repair(job) })
+      repairs.push(Repair { machine, outcome: plan_repair(edit ledger, job) })
     }
   }
 
-  Plan { repairs, stopped: planner.stopped }
+  Plan { repairs, stopped: ledger.stopped }
 }
 
 // Returns the job's named machine if the whole plan leaves it running and a vital service needs it.
