@@ -2,7 +2,7 @@
 import ./jobs { Jobs }
 import ./page { Page }
 import ./phrases { name_and_location, name_and_reason, subtitle, supply_and_need }
-import ./planning { Plan, Repair, Taking }
+import ./plan { Plan, Repair, Taking }
 import ./station { HolderId, Service, Station }
 
 fn names(station: Station, machines: [HolderId]) -> Text {
