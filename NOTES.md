@@ -35,8 +35,8 @@
   if the file says that too. Only parts can be substituted, and not assemblies.
 - Machines don't depend on each other. A service that a vital machine can't run without, such as its
   fuel feed, has to be listed as vital itself.
-- If something lists the real `Motor`, then `1 x Moter` in a machine gets no warning. A vital machine
-  then shows Moter as having no fallback, and a donor's motor parts aren't offered.
+- If something lists the real `Motor`, then `1 x Moter` in a machine gets no warning. A vital
+  machine then shows Moter as having no fallback, and a donor's motor parts aren't offered.
 - A vital service that's short with every machine running gets a warning.
 - A station with no vital machine is refused, and so is an empty assembly. Reading stops at the
   first mistake.
